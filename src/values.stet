@@ -1,0 +1,74 @@
+// The values that records hold, and the operators that procedures calculate with.
+
+// A record that doesn't exist reads as nil, and writing nil removes a record.
+pub type Value = nil | truth(Bool) | number(Int) | text(Text)
+
+// A calculation that has no answer. It aborts the transaction.
+pub data Fault { reason: Text }
+
+pub table Operator | symbol: Str {
+  add              | "+"
+  subtract         | "-"
+  multiply         | "*"
+  divide           | "/"
+  remainder        | "%"
+  join             | "++"
+  equal            | "=="
+  unequal          | "!="
+  less             | "<"
+  at_most          | "<="
+  greater          | ">"
+  at_least         | ">="
+}
+
+// Returns the value as a script would spell it.
+pub fn Value.literal(self) -> Text {
+  match self {
+    :nil => "nil"
+    :truth(truth) => "{truth}"
+    :number(number) => "{number}"
+    :text(text) => "\"{text}\""
+  }
+}
+
+pub fn Operator.apply(self, left: Value, right: Value) -> Value {
+  match self {
+    :equal => :truth(left == right)
+    :unequal => :truth(left != right)
+    :join => :text(joinable(left) + joinable(right))
+    :less => :truth(@on_numbers(left, right, (a, b) => a < b))
+    :at_most => :truth(@on_numbers(left, right, (a, b) => a <= b))
+    :greater => :truth(@on_numbers(left, right, (a, b) => a > b))
+    :at_least => :truth(@on_numbers(left, right, (a, b) => a >= b))
+    :add => :number(@on_numbers(left, right, (a, b) => fitting(a.checked_add(b))))
+    :subtract => :number(@on_numbers(left, right, (a, b) => fitting(a.checked_sub(b))))
+    :multiply => :number(@on_numbers(left, right, (a, b) => fitting(a.checked_mul(b))))
+    :divide => :number(@on_numbers(left, right, (a, b) => fitting(a.checked_div(divisor(b)))))
+    :remainder => :number(@on_numbers(left, right, (a, b) => Int(i128(a) % i128(divisor(b)))))
+  }
+}
+
+fn Operator.on_numbers<T>(self, left: Value, right: Value, f: fn(Int, Int) -> T fails Fault) -> T {
+  (:number(a), :number(b)) = (left, right) else fail Fault {
+    reason: "{@symbol} needs numbers, not {left.literal()} and {right.literal()}",
+  }
+
+  f(a, b)
+}
+
+fn fitting(answer: Int?) -> Int { answer else fail Fault { reason: "the number is too large" } }
+
+fn divisor(number: Int) -> Int {
+  claim if succeeds { result != 0 }
+
+  if number == 0 { fail Fault { reason: "division by zero" } }
+  number
+}
+
+fn joinable(value: Value) -> Text {
+  match value {
+    :text(text) => text
+    :number(number) => "{number}"
+    :nil | :truth(_) => fail Fault { reason: "++ needs texts or numbers, not {value.literal()}" }
+  }
+}
