@@ -1,0 +1,122 @@
+// Runs a compiled procedure. A machine never touches a record. It calculates until it needs
+// something done, and then stops with a request, so what it does depends only on its call and on
+// the answers that it's given.
+import ./values { Fault, Operator, Value }
+
+// The operations of a stack machine. Every jump goes forward, so every procedure ends.
+pub type Operation =
+  | push(Value)
+  | load(Size)
+  | store(Size)
+  | apply(Operator)
+  | jump(Size)
+  | jump_unless(Size)      // Pops a truth value, and jumps if it's false.
+  | jump_if_present(Size)  // Jumps if the top value isn't nil, and otherwise pops it.
+  | read_record
+  | write_record
+  | abort
+
+pub data Instruction { operation: Operation, line: Int }
+
+// The parameters are the first variables, and the others start as nil.
+pub data Procedure {
+  name: Text,
+  parameter_count: Size,
+  variable_count: Size,
+  code: List<Instruction>,
+}
+
+pub data Call { procedure: Frozen<Procedure>, arguments: List<Value> }
+
+pub type Request = get(Text) | put(Text, Value) | commit | abort(Text)
+
+pub type Machine {
+  pub readonly request: Request = :commit,
+  procedure: Frozen<Procedure>,
+  variables: List<Value>,
+  stack: List<Value> = [],
+  next: Size = 0,
+}
+
+// Returns the call as a script would spell it.
+pub fn Call.literal(self) -> Text {
+  "{@procedure.name}({@arguments.map(argument => argument.literal()).join(", ")})"
+}
+
+// Returns a machine that has stopped at the call's first request.
+pub fn start(call: Call) -> Machine {
+  var variables = copy call.arguments
+  variables.grow_to(call.procedure.variable_count, :nil)
+  var machine = Machine { procedure: call.procedure, variables }
+  machine.request = machine.run()
+  machine
+}
+
+// Goes on to the next request. `answer` is the record's value after a get, and nil after a put.
+pub fn resume(take machine: Machine, answer: Value) -> Machine {
+  require machine.request is :get(_) | :put(_, _)
+
+  if machine.request is :get(_) { machine.stack.push(answer) }
+  machine.request = machine.run()
+  machine
+}
+
+fn Machine.run(edit self) -> Request {
+  procedure = copy @procedure
+  while procedure.code.get(@next) is some(instruction) {
+    @next += 1
+    request = @execute(instruction.operation) catch fault {
+      return :abort("line {instruction.line}: {fault.reason}")
+    }
+
+    if request is some(made) { return made }
+  }
+
+  :commit
+}
+
+fn Machine.execute(edit self, operation: Operation) -> Request? {
+  match operation {
+    :push(value) => @stack.push(value)
+    :load(variable) => @stack.push(@variables[variable])
+    :store(variable) => @variables[variable] = @pop()
+    :apply(operator) => {
+      right = @pop()
+      left = @pop()
+      @stack.push(operator.apply(left, right))
+    }
+    :jump(target) => @next = target
+    :jump_unless(target) => if not condition(@pop()) { @next = target }
+    :jump_if_present(target) => {
+      value = @pop()
+      if value is not :nil {
+        @stack.push(value)
+        @next = target
+      }
+    }
+    :read_record => return :get(text_for("a key", @pop()))
+    :write_record => {
+      value = @pop()
+      return :put(text_for("a key", @pop()), value)
+    }
+    :abort => return :abort(text_for("a reason to abort", @pop()))
+  }
+
+  none
+}
+
+fn Machine.pop(edit self) -> Value {
+  @stack.pop() else panic("compiled code pushes each operand before it's used")
+}
+
+fn condition(value: Value) -> Bool {
+  :truth(truth) = value
+    else fail Fault { reason: "a condition must be true or false, not {value.literal()}" }
+
+  truth
+}
+
+fn text_for(purpose: Str, take value: Value) -> Text {
+  :text(text) = value else fail Fault { reason: "{purpose} must be a text, not {value.literal()}" }
+  text
+}
