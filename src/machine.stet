@@ -9,9 +9,11 @@ pub type Operation =
   | load(Size)
   | store(Size)
   | apply(Operator)
+  | invert
   | jump(Size)
-  | jump_unless(Size)      // Pops a truth value, and jumps if it's false.
-  | jump_if_present(Size)  // Jumps if the top value isn't nil, and otherwise pops it.
+  | jump_unless(Size)       // Pops a truth value, and jumps if it's false.
+  | jump_if_present(Size)   // Jumps if the top value isn't nil, and otherwise pops it.
+  | jump_if_is(Bool, Size)  // Jumps if the top value is this truth value, and otherwise pops it.
   | read_record
   | write_record
   | abort
@@ -85,6 +87,10 @@ fn Machine.execute(edit self, operation: Operation) -> Request? {
       left = @pop()
       @stack.push(operator.apply(left, right))
     }
+    :invert => {
+      truth = condition(@pop())
+      @stack.push(:truth(not truth))
+    }
     :jump(target) => @next = target
     :jump_unless(target) => if not condition(@pop()) { @next = target }
     :jump_if_present(target) => {
@@ -93,6 +99,10 @@ fn Machine.execute(edit self, operation: Operation) -> Request? {
         @stack.push(value)
         @next = target
       }
+    }
+    :jump_if_is(truth, target) => if condition(@pop()) == truth {
+      @stack.push(:truth(truth))
+      @next = target
     }
     :read_record => return :get(text_for("a key", @pop()))
     :write_record => {

@@ -1,0 +1,71 @@
+import ./machine { Call }
+
+// Runs the statements with x = 7, where every record reads as nil, and lists their requests.
+fn requests(statements: Str) -> Text {
+  text = "(x) \{ {statements} }"
+  var input = tokens.scanner(text)
+  procedure = compile("p", edit input, LineIndex.new(text)) catch e { return e.message }
+  var running = machine.start(Call { procedure: Frozen.of(procedure), arguments: [:number(7)] })
+  var listed = ""
+  loop {
+    match running.request {
+      :get(key) => listed.add("get {key}; ")
+      :put(key, value) => listed.add("put {key} {value.literal()}; ")
+      :commit => return listed + "commit"
+      :abort(reason) => return listed + "abort {reason}"
+    }
+
+    running = machine.resume(running, :nil)
+  }
+}
+
+fn value_of(expression: Str) -> Text {
+  requests(`write("k", ` + expression + ")").trim_prefix("put k ").trim_suffix("; commit")
+}
+
+test value_of {
+  "1 + 2 * 3"               => "7"
+  "(1 + 2) * 3"             => "9"
+  "x - 2 - 1"               => "4"
+  "x -1"                    => "6"
+  "-x * -2 % 4"             => "2"
+  "-9223372036854775808"    => "-9223372036854775808"
+  `"é#" ++ x + 1 ++ ""`     => `"é#8"`
+  "nil ?? nil ?? 2 * 3"     => "6"
+  "x ?? 0 + 1"              => "8"
+  "x <= 7 and x >= 7"       => "true"
+  "x < 7 or x > 7"          => "false"
+  "true or false and false" => "true"
+  "not x == 7 or x != 7"    => "false"
+  "false and 1 / 0 == 0"    => "false"
+  "true and 1"              => "abort line 1: a condition must be true or false, not 1"
+  "y"                       => "y hasn't been set"
+  "9223372036854775808"     => "expected a whole number that fits in 64 bits"
+  "1x"                      => "expected a whole number that fits in 64 bits"
+  "\"a\tb\""                => "expected a closing quote, since a text can't hold control characters"
+}
+
+test requests {
+  ""                                     => "commit"
+  `write("a", read("b") ?? read("c"))`   => "get b; get c; put a nil; commit"
+  `y = 1 ?? read("b")  delete("a" ++ y)` => "put a1 nil; commit"
+  `abort("no " ++ x)  delete("a")`       => "abort no 7"
+  `if x == 0 { y = 1 }  write("a", y)`   => "put a nil; commit"
+  "# a comment\n y = 1\n y = x / 0"      => "abort line 3: division by zero"
+  "y = y"                                => "y hasn't been set"
+  "step = 1"                             => "expected a statement or a closing brace, but step is a reserved word"
+}
+
+test "exactly one branch runs" {
+  branches = `if x == 1 { delete("a") } else if x == 2 { delete("b") } else { delete("c") }`
+  for (x, key) in [(1, "a"), (2, "b"), (3, "c")] {
+    expect requests("x = {x} {branches} delete(\"z\")") == "put {key} nil; put z nil; commit"
+  }
+}
+
+test "deep nesting is refused, and a long chain isn't" {
+  too_deep = "this is nested over 100 levels deep"
+  expect value_of(each("(", "-", "read(").repeat(5000)) == too_deep
+  expect requests("if true \{".repeat(5000)) == too_deep
+  expect value_of("1" + " + 1".repeat(4999)) == "5000"
+}
