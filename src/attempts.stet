@@ -1,0 +1,59 @@
+// One try at running a transaction. It takes no locks: it remembers what it has read, and keeps its
+// writes to itself until it commits.
+import ./machine { Call, Machine, Request }
+import ./store { Record, Store }
+import ./values { Value }
+
+pub type Attempt {
+  pub readonly call: Call,
+  machine: Machine,
+  pub readonly reads: Map<Text, Record> = Map(),
+  pub readonly writes: Map<Text, Value> = Map(),
+}
+
+pub fn Attempt.new(take call: Call) -> Attempt {
+  claim result.call == call and result.reads.is_empty() and result.writes.is_empty()
+
+  Attempt { machine: machine.start(call), call }
+}
+
+// Returns what the attempt will do next.
+pub fn Attempt.request(self) -> read Request { @machine.request }
+
+// Makes the read that the attempt is asking for, and returns the value. An attempt sees its own
+// writes, and a record that it reads twice gives the same value.
+pub fn Attempt.get(edit self, store: Store) -> Value {
+  claim @call == old @call
+  claim if (old self).is_current(store) { @is_current(store) }
+
+  :get(key) = @machine.request else panic("the attempt isn't asking to read")
+  value = @writes.get(key) else @reads.get_or_insert(key, store.get(key)).value
+  @machine = machine.resume(@machine, value)
+  value
+}
+
+// Makes the write that the attempt is asking for, in private.
+pub fn Attempt.put(edit self) {
+  claim @call == old @call and identical(@reads, old @reads)
+
+  :put(key, value) = @machine.request else panic("the attempt isn't asking to write")
+  @writes[key] = value
+  @machine = machine.resume(@machine, :nil)
+}
+
+// True if every record that the attempt has read still has the value and version that it saw.
+pub spec fn Attempt.is_current(self, store: Store) -> Bool {
+  every key, seen in @reads { store.get(key) == seen }
+}
+
+// Validates the attempt. Returns the first record that it read and that has changed since.
+pub fn Attempt.first_conflict(self, store: Store) -> Text? {
+  claim (result is none) == @is_current(store)
+  claim if result is some(key) { @reads.get(key) is some(seen) and seen != store.get(key) }
+
+  for key, seen in @reads {
+    if store.get(key) != seen { return key }
+  }
+
+  none
+}
