@@ -4,6 +4,8 @@ import ./machine { Call, Machine, Request }
 import ./store { Record, Store }
 import ./values { Value }
 
+pub type Access = got(Text, Value) | put(Text, Value)
+
 pub type Attempt {
   pub readonly call: Call,
   machine: Machine,
@@ -20,25 +22,26 @@ pub fn Attempt.new(take call: Call) -> Attempt {
 // Returns what the attempt will do next.
 pub fn Attempt.request(self) -> read Request { @machine.request }
 
-// Makes the read that the attempt is asking for, and returns the value. An attempt sees its own
-// writes, and a record that it reads twice gives the same value.
-pub fn Attempt.get(edit self, store: Store) -> Value {
+// Makes the attempt's next read or write. Returns none if it has reached its commit or an abort.
+// An attempt sees its own writes, and a record that it reads twice gives the same value.
+pub fn Attempt.step(edit self, store: Store) -> Access? {
   claim @call == old @call
   claim if (old self).is_current(store) { @is_current(store) }
+  claim if result is none { @request() is :commit | :abort(_) }
 
-  :get(key) = @machine.request else panic("the attempt isn't asking to read")
-  value = @writes.get(key) else @reads.get_or_insert(key, store.get(key)).value
-  @machine = machine.resume(@machine, value)
-  value
-}
-
-// Makes the write that the attempt is asking for, in private.
-pub fn Attempt.put(edit self) {
-  claim @call == old @call and identical(@reads, old @reads)
-
-  :put(key, value) = @machine.request else panic("the attempt isn't asking to write")
-  @writes[key] = value
-  @machine = machine.resume(@machine, :nil)
+  match copy @machine.request {
+    :get(key) => {
+      value = @writes.get(key) else @reads.get_or_insert(key, store.get(key)).value
+      @machine = machine.resume(@machine, value)
+      :got(key, value)
+    }
+    :put(key, value) => {
+      @writes[key] = value
+      @machine = machine.resume(@machine, :nil)
+      :put(key, value)
+    }
+    :commit | :abort(_) => none
+  }
 }
 
 // True if every record that the attempt has read still has the value and version that it saw.

@@ -5,13 +5,8 @@ fn store_with_a() -> Store { Store.new(Map.of_pairs([("a", Value.number(1))]), 5
 // Runs the statements up to their commit.
 fn attempt_at(statements: Str, store: Store) -> Attempt {
   var attempt = Attempt.new(call_of(statements))
-  loop {
-    match attempt.request() {
-      :get(_) => _ = attempt.get(store)
-      :put(_, _) => attempt.put()
-      :commit | :abort(_) => return attempt
-    }
-  }
+  while attempt.step(store) is not none {}
+  attempt
 }
 
 fn commit(statements: Str, edit store: Store) { store.commit(attempt_at(statements, store)) }
@@ -28,9 +23,9 @@ test "writes are private until the commit, but their writer sees them" {
 
 test "a record that's read twice gives the same value, and the change is still caught" {
   var store = store_with_a(), attempt = Attempt.new(call_of(`x = read("a") + read("a")`))
-  expect attempt.get(store) == :number(1)
+  expect attempt.step(store) == :got("a", :number(1))
   commit(`write("a", 2)`, edit store)
-  expect attempt.get(store) == :number(1)
+  expect attempt.step(store) == :got("a", :number(1))
   expect attempt.first_conflict(store) == "a"
 }
 
