@@ -7,64 +7,158 @@ import ./values { Value }
 // Transactions are numbered from 0, in the order that they begin.
 pub type Id = Size
 
+pub type LossLimit = Int where it >= 1
+
 // `changed_by` is the number of the last commit that wrote the record.
-pub data Loss { key: Text, changed_by: Size, count: Size }
+pub data Loss { key: Text, changed_by: Size, count: Size, earns_turn: Bool }
 
 pub data Win { number: Size, call: Call, writes: Map<Text, Value> }
 
-pub type Outcome = accessed(Access) | committed(Win) | aborted(Text) | lost(Loss)
+pub type Outcome =
+  | accessed(Access)
+  | committed(Win)
+  | aborted(Text)
+  | lost(Loss)
+  | held_back(by: Id)
+  | began_turn
 
 pub data Event { id: Id, outcome: Outcome }
 
 type Transaction { id: Id, attempt: Attempt, losses: Size = 0 }
 
+// Each transaction that hasn't ended is in one of four places.
 pub type Engine {
   pub readonly store: Store,
+  pub readonly turn_after: LossLimit,
   begun: Size = 0,
   running: Map<Id, Transaction> = Map(),
+  turn: Transaction? = none,             // It's running on its protected turn.
+  held: Deque<Transaction> = Deque(),    // They'll try to commit when that turn ends.
+  queued: Deque<Transaction> = Deque(),  // They've earned a turn, and will rerun on it.
+}
+  // Nothing that a protected transaction has read ever changes.
+  claim if @turn is some(holder) { holder.attempt.is_current(@store) }
+  claim every waiting in @queued { waiting.attempt.reads.is_empty() }
+
+  // Nobody who has earned a turn has to run without one.
+  claim every _, unprotected in @running { unprotected.losses < @turn_after }
+  claim every unprotected in @held {
+    unprotected.losses < @turn_after and unprotected.attempt.request() is :commit
+  }
+
+pub fn Engine.new(take store: Store, turn_after: LossLimit) -> Engine {
+  Engine { store, turn_after }
 }
 
-pub fn Engine.new(take store: Store) -> Engine { Engine { store } }
-
 pub fn Engine.begin(edit self, take call: Call) -> Id {
+  claim identical(@turn, old @turn) and identical(@store, old @store)
+
   id = @begun
   @begun += 1
   @running[id] = Transaction { id, attempt: Attempt.new(call) }
   id
 }
 
-// Returns the transactions that can take a step, in the order that they began.
-pub fn Engine.runnable(self) -> List<Id> { @running.keys().sorted() }
+// Returns the transaction that's on its protected turn.
+pub fn Engine.protected(self) -> Id? { @turn?.id }
 
-// Has a transaction make one read, one write or its try at committing. Returns none if it can't
-// run.
+// Returns the transactions that can take a step, in the order that they began.
+pub fn Engine.runnable(self) -> List<Id> {
+  var ids = @running.keys()
+  if @protected() is some(holder) { ids.push(holder) }
+  ids.sort()
+  ids
+}
+
+// Has a transaction make one read, one write or its try at committing. Returns none if it has ended
+// or is waiting. After each step, call `wake` until it returns none.
 pub fn Engine.step(edit self, id: Id) -> Event? {
-  edit stepping = @running.get(id) else return none
-  if stepping.attempt.step(@store) is some(access) {
-    return Event { id, outcome: :accessed(access) }
+  // A transaction on its protected turn never waits or loses, and keeps the turn until it ends.
+  claim if (old self).protected() == id {
+    result is some(event) and match event.outcome {
+      :accessed(_) => @protected() == id
+      :committed(_) | :aborted(_) => @protected() is none
+      :lost(_) | :held_back(_) | :began_turn => false
+    }
+  } else {
+    identical(@turn, old @turn)
   }
 
+  claim if result is some(event) and event.outcome is :lost(loss) { loss.count <= @turn_after }
+
+  outcome = if @protected() == id { @step_protected() } else { try @step_unprotected(id) }
+  Event { id, outcome }
+}
+
+fn Engine.step_protected(edit self) -> Outcome {
+  var holder = @turn.take() else panic("nobody has the turn")
+  access = holder.attempt.step(@store) else return @conclude(holder)
+  @turn = holder
+  :accessed(access)
+}
+
+fn Engine.step_unprotected(edit self, id: Id) -> Outcome? {
+  edit stepping = try @running.get(id)
+  if stepping.attempt.step(@store) is some(access) { return :accessed(access) }
+
   ending = @running.swap_remove(id) else panic("it has just been found")
-  Event { id, outcome: @conclude(ending) }
+  if @protected() is some(holder) and would_write(ending.attempt) {
+    @held.push_back(ending)
+    return :held_back(holder)
+  }
+
+  @conclude(ending)
+}
+
+fn would_write(attempt: Attempt) -> Bool {
+  attempt.request() is :commit and not attempt.writes.is_empty()
+}
+
+// Moves on one transaction that was waiting for a turn to end, or returns none if none can move.
+// The commits that a turn held back go before the next turn, so that turns can't starve them.
+pub fn Engine.wake(edit self) -> Event? {
+  claim if old @turn is not none { result is none and identical(self, old self) }
+  claim if result is some(event) and event.outcome is :lost(loss) { loss.count <= @turn_after }
+
+  // Nobody is left waiting for a turn that isn't being taken.
+  claim if result is none {
+    @turn is not none or (@held.is_empty() and @queued.is_empty())
+  }
+
+  if @turn is not none { return none }
+  if @held.pop_front() is some(released) {
+    return Event { id: released.id, outcome: @conclude(released) }
+  }
+
+  next = try @queued.pop_front()
+  id = next.id
+  @turn = next
+  Event { id, outcome: :began_turn }
 }
 
 // Validates a transaction that has reached its end. An abort is validated too, since it may have
 // been caused by reads that no serial run could have made.
 fn Engine.conclude(edit self, take transaction: Transaction) -> Outcome {
   proved require transaction.attempt.request() is :commit | :abort(_)
+  proved require @turn is none or not would_write(transaction.attempt)
 
   // It loses only for a record that it read and that has changed, and the loss names that record.
   claim (result is :lost(_)) == not (old transaction).attempt.is_current(old @store)
   claim if result is :lost(loss) {
-    (old transaction).attempt.reads.get(loss.key) is some(seen) and seen != @store.get(loss.key)
+    (old transaction).attempt.reads.get(loss.key) is some(seen)
+      and seen != @store.get(loss.key)
+      and loss.count == (old transaction).losses + 1
   }
 
   claim result is :committed(_) or identical(@store, old @store)
 
   Transaction { id, attempt, losses } = take transaction
   if attempt.first_conflict(@store) is some(key) {
-    @running[id] = Transaction { id, attempt: Attempt.new(attempt.call), losses: losses + 1 }
-    return :lost(Loss { changed_by: @store.get(key).version, key, count: losses + 1 })
+    count = losses + 1
+    earns_turn = count >= @turn_after
+    rerun = Transaction { id, attempt: Attempt.new(attempt.call), losses: count }
+    if earns_turn { @queued.push_back(rerun) } else { @running[id] = rerun }
+    return :lost(Loss { changed_by: @store.get(key).version, key, count, earns_turn })
   }
 
   if attempt.request() is :abort(reason) { return :aborted(reason) }

@@ -2,20 +2,32 @@ import ./helpers { call_of }
 
 const increment = `write("n", read("n") ?? 0 + 1)`
 
-fn new_engine() -> Engine { Engine.new(Store.new(Map(), 0)) }
+fn new_engine(turn_after: LossLimit = 3) -> Engine { Engine.new(Store.new(Map(), 0), turn_after) }
+
+fn describe(outcome: Outcome) -> Text {
+  match outcome {
+    :accessed(_) => "access"
+    :committed(win) => "commit {win.number}"
+    :aborted(reason) => "abort {reason}"
+    :lost(loss) => "loss {loss.count} on {loss.key} to {loss.changed_by}"
+    :held_back(holder) => "held by {holder}"
+    :began_turn => "turn"
+  }
+}
 
 // Steps a transaction until it has tried to commit, and says how that went.
 fn Engine.try_commit(edit self, id: Id) -> Text {
   while @step(id) is some(event) {
-    match event.outcome {
-      :accessed(_) => {}
-      :committed(win) => return "commit {win.number}"
-      :aborted(reason) => return "abort {reason}"
-      :lost(loss) => return "loss {loss.count} on {loss.key} to {loss.changed_by}"
-    }
+    if event.outcome is not :accessed(_) { return describe(event.outcome) }
   }
 
   "can't run"
+}
+
+fn Engine.wake_all(edit self) -> Text {
+  var woken = List<Text>()
+  while @wake() is some(event) { woken.push("{event.id}: {describe(event.outcome)}") }
+  woken.join(", ")
 }
 
 fn Engine.run(edit self, statements: Str) -> Text {
@@ -65,4 +77,52 @@ test "an abort writes nothing" {
   var engine = new_engine()
   expect engine.run(`write("a", 1)  abort("no")`) == "abort no"
   expect engine.store.get("a").value == :nil and engine.runnable().is_empty()
+}
+
+// Has each of the transactions read n, and then lose to a new one.
+fn Engine.defeat(edit self, ids: [Id]) {
+  for id in ids { _ = @step(id) }
+  _ = @run(increment)
+  for id in ids { expect @try_commit(id).starts_with("loss") }
+}
+
+test "a turn comes with the last allowed loss, and not before" {
+  limit = each(1..=4)
+  var engine = new_engine(limit)
+  slow = engine.begin(call_of(increment))
+  for _ in 0..limit {
+    expect engine.wake_all() == ""
+    engine.defeat([slow])
+  }
+
+  expect engine.wake_all() == "0: turn"
+}
+
+test "a turn holds back rival commits, but not readers or aborts" {
+  var engine = new_engine(1)
+  slow = engine.begin(call_of(increment))
+  engine.defeat([slow])
+  expect engine.wake_all() == "0: turn"
+  _ = engine.step(slow)
+
+  expect engine.run(increment) == "held by 0"
+  expect engine.run(`write("other", 1)`) == "held by 0"
+  expect engine.run(`x = read("n")`) == "commit 2"
+  expect engine.run(`write("n", 9)  abort("no")`) == "abort no"
+  expect engine.wake_all() == "" and engine.runnable() == [slow]
+
+  expect engine.try_commit(slow) == "commit 3"
+  expect engine.wake_all() == "2: loss 1 on n to 3, 3: commit 4, 2: turn"
+}
+
+test "turns go in the order that they were earned, and an abort ends one" {
+  var engine = new_engine(1)
+  first = engine.begin(call_of(increment))
+  second = engine.begin(call_of(`if read("n") == 1 { abort("taken") }`))
+  engine.defeat([second, first])
+  expect engine.wake_all() == "1: turn"
+  expect engine.try_commit(first) == "can't run"
+  expect engine.try_commit(second) == "abort taken"
+  expect engine.wake_all() == "0: turn"
+  expect engine.try_commit(first) == "commit 2"
 }
