@@ -1,6 +1,7 @@
 // One try at running a transaction. It takes no locks: it remembers what it has read, and keeps its
 // writes to itself until it commits.
 import ./machine { Call, Machine, Request }
+import ./serial { Completed, run_alone, value_in }
 import ./store { Record, Store }
 import ./values { Value }
 
@@ -11,12 +12,35 @@ pub type Attempt {
   machine: Machine,
   pub readonly reads: Map<Text, Record> = Map(),
   pub readonly writes: Map<Text, Value> = Map(),
+  pub readonly so_far: ProofOnly<Completed>,
+}
+  claim @so_far.call == @call and @so_far.steps >= 0
+  // On any records that agree with its reads, it has done just what it would have done alone.
+  claim every records: SpecMap<Text, Value> {
+    if agrees(@reads, records) { matches_run(@so_far, @machine, @writes, records) }
+  }
+
+pub spec fn agrees(reads: Map<Text, Record>, records: SpecMap<Text, Value>) -> Bool {
+  every key, seen in reads { value_in(records, key) == seen.value }
+}
+
+pub spec fn matches_run(
+  so_far: Completed,
+  paused: Machine,
+  writes: Map<Text, Value>,
+  records: SpecMap<Text, Value>,
+) -> Bool {
+  run_alone(so_far.call, records, so_far.steps) is some(alone)
+    and alone.machine == paused
+    and every key: Text {
+      value_in(alone.records, key) == (writes.get(key) else value_in(records, key))
+    }
 }
 
 pub fn Attempt.new(take call: Call) -> Attempt {
   claim result.call == call and result.reads.is_empty() and result.writes.is_empty()
 
-  Attempt { machine: machine.start(call), call }
+  Attempt { machine: machine.start(call), so_far: proof_only(Completed { call, steps: 0 }), call }
 }
 
 // Returns what the attempt will do next.
@@ -33,11 +57,13 @@ pub fn Attempt.step(edit self, store: Store) -> Access? {
     :get(key) => {
       value = @writes.get(key) else @reads.get_or_insert(key, store.get(key)).value
       @machine = machine.resume(@machine, value)
+      @so_far = proof_only(Completed { call: @call, steps: @so_far.steps + 1 })
       :got(key, value)
     }
     :put(key, value) => {
       @writes[key] = value
       @machine = machine.resume(@machine, :nil)
+      @so_far = proof_only(Completed { call: @call, steps: @so_far.steps + 1 })
       :put(key, value)
     }
     :commit | :abort(_) => none
