@@ -1,0 +1,97 @@
+// Reads a script: its procedures, and the commands that interleave their calls.
+import scan { LineIndex, Scanner }
+import ./compiler
+import ./engine { Id }
+import ./machine { Call, Procedure }
+import ./tokens
+import ./values { Value }
+
+pub type Command = begin(Call) | step(Id, count: Int) | commit(Id) | finish
+
+// `names` has the name of each transaction, at its id.
+pub data Script { names: List<Text>, commands: List<Command> }
+
+type Parser { procedures: Map<Text, Frozen<Procedure>> = Map(), ids: Map<Text, Id> = Map() }
+
+pub fn parse(text: Str) -> Script {
+  lines = LineIndex.new(text)
+  var input = tokens.scanner(text), parser = Parser {}, commands = List<Command>()
+  while input.skip_to_token() is not none {
+    if tokens.eat_keyword(edit input, "proc") {
+      parser.define(edit input, lines)
+    } else {
+      commands.push(parser.command(edit input))
+    }
+  }
+
+  Script { names: parser.ids.keys(), commands }
+}
+
+fn Parser.define(edit self, edit input: Scanner, lines: LineIndex) {
+  start = tokens.next_offset(edit input)
+  name = tokens.name(edit input, "a name for the procedure")
+  if @procedures.has(name) {
+    fail input.error_at(start, "there's already a procedure {name}")
+  }
+
+  @procedures[name] = Frozen.of(compiler.compile(name, edit input, lines))
+}
+
+fn Parser.command(edit self, edit input: Scanner) -> Command {
+  if tokens.eat_keyword(edit input, "begin") {
+    @add_transaction(edit input)
+    :begin(@call(edit input))
+  } else if tokens.eat_keyword(edit input, "step") {
+    id = @transaction(edit input)
+    start = tokens.next_offset(edit input)
+    count = tokens.eat_number(edit input) else 1
+    if count < 1 {
+      fail input.error_at(start, "the number of steps must be at least 1")
+    }
+
+    :step(id, count)
+  } else if tokens.eat_keyword(edit input, "commit") {
+    :commit(@transaction(edit input))
+  } else if tokens.eat_keyword(edit input, "finish") {
+    :finish
+  } else {
+    fail input.error("expected proc, begin, step, commit or finish")
+  }
+}
+
+fn Parser.add_transaction(edit self, edit input: Scanner) {
+  start = tokens.next_offset(edit input)
+  name = tokens.name(edit input, "a name for the transaction")
+  if @ids.has(name) {
+    fail input.error_at(start, "there's already a transaction {name}")
+  }
+
+  id = @ids.size
+  @ids[name] = id
+}
+
+fn Parser.transaction(self, edit input: Scanner) -> Id {
+  start = tokens.next_offset(edit input)
+  name = tokens.name(edit input, "a transaction")
+  @ids.get(name) else fail input.error_at(start, "{name} hasn't begun")
+}
+
+fn Parser.call(self, edit input: Scanner) -> Call {
+  start = tokens.next_offset(edit input)
+  name = tokens.name(edit input, "a procedure to call")
+  procedure = @procedures.get(name) else fail input.error_at(start, "{name} hasn't been defined")
+  var arguments = List<Value>()
+  tokens.parenthesized(edit input, (edit inside) => {
+    argument = tokens.eat_literal(edit inside)
+      else fail inside.error("expected a number, a text in quotes, true, false or nil")
+
+    arguments.push(argument)
+  })
+
+  if arguments.size != procedure.parameter_count {
+    expected = procedure.parameter_count.with_noun("argument", "arguments")
+    fail input.error_at(start, "{name} takes {expected}, not {arguments.size}")
+  }
+
+  Call { procedure, arguments }
+}
