@@ -1,0 +1,74 @@
+import ./engine { Engine, LossLimit }
+import ./scripts
+import ./store { Store }
+
+const procedures = """
+  proc bump(key) \{ write(key, read(key) ?? 0 + 1) }
+  proc drop(key) \{ if read(key) == nil \{ abort("no " ++ key) }  delete(key) }
+
+  """
+
+fn transcript_of(commands: Str, turn_after: LossLimit = 3, is_quiet: Bool = false) -> Text {
+  script = scripts.parse(procedures + commands)
+  var running = Engine.new(Store.new(Map(), 0), turn_after)
+  var transcript = Transcript.new(script.names, is_quiet), out = ""
+  schedule.run(script.commands, edit running, report => transcript.add(report, edit out))
+  out + transcript.summary().trim_end()
+}
+
+test "what a script leaves open is finished in rounds, and a retry names its record" {
+  expect transcript_of(`begin a bump("n")  begin b bump("n")`) == """
+    a begins bump("n")
+    b begins bump("n")
+    a reads "n" = nil
+    b reads "n" = nil
+    a writes "n" = 1
+    b writes "n" = 1
+    a commits as #1
+    b retries: "n" was changed by a in #1 (loss 1)
+    b reads "n" = 1
+    b writes "n" = 2
+    b commits as #2
+    done: 2 commits, 0 aborts, 1 retry, 0 protected turns
+    """
+}
+
+test "deletes, aborts, and commands that come too late" {
+  commands = `begin a bump("n") step a 9223372036854775807 begin b drop("n") finish `
+    + `begin c drop("n") commit c step a 2 commit c`
+  expect transcript_of(commands) == """
+    a begins bump("n")
+    a reads "n" = nil
+    a writes "n" = 1
+    a commits as #1
+    b begins drop("n")
+    b reads "n" = 1
+    b deletes "n"
+    b commits as #2
+    c begins drop("n")
+    c reads "n" = nil
+    c aborts: no n
+    a has already ended
+    c has already ended
+    done: 2 commits, 1 abort, 0 retries, 0 protected turns
+    """
+}
+
+test "a protected turn, told quietly" {
+  commands = `begin slow bump("n") step slow begin a bump("n") commit a commit slow `
+    + `begin b bump("n") commit b step b commit slow`
+  expect transcript_of(commands, 1, is_quiet: true) == """
+    a commits as #1
+    slow retries: "n" was changed by a in #1 (loss 1, which earns a protected turn)
+    slow starts its protected turn
+    b is held back by the protected turn of slow
+    b is still waiting
+    slow commits as #2
+    b retries: "n" was changed by slow in #2 (loss 1, which earns a protected turn)
+    b starts its protected turn
+    b commits as #3
+    done: 3 commits, 0 aborts, 2 retries, 2 protected turns
+    """
+}
+
+expect transcript_of("") == "done: 0 commits, 0 aborts, 0 retries, 0 protected turns"
