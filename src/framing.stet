@@ -1,0 +1,73 @@
+// Checksummed frames in a file that only grows. Each frame is synced before the next is written, so
+// a crash can tear only the last one. A bad frame with another after it is therefore damage.
+//
+// A header has the payload's size in 8 bytes, the payload's checksum in 4, and its own in 4.
+import crc
+import io
+
+const header_size = 16
+const search_window = 1 << 16
+
+// The file had been synced past this offset, and what's there now isn't what was written.
+pub data Damaged { offset: Size }
+
+data Header { payload_size: Size, checksum: u32 }
+
+// Returns the bytes of a frame that will be written at this offset.
+pub fn encode(offset: Size, payload: [u8]) -> List<u8> {
+  var frame = List<u8>()
+  frame.put_le64(u64(payload.size))
+  frame.put_le32(crc.crc32c(0, payload))
+  frame.put_le32(header_checksum(offset, frame))
+  frame.extend(payload)
+  frame
+}
+
+// It covers the offset, so that a frame which has been moved or repeated isn't accepted.
+fn header_checksum(offset: Size, fields: [u8]) -> u32 {
+  crc.crc32c(crc.crc32c(0, u64(offset).le_bytes()), fields)
+}
+
+fn decode_header(offset: Size, bytes: [u8]) -> Header? {
+  payload_size = try Size.of(try bytes.le64(0))
+  if try bytes.le32(12) != header_checksum(offset, bytes[..12]) { return none }
+  Header { payload_size, checksum: try bytes.le32(8) }
+}
+
+// Passes on the offset and payload of each frame from `start`, and returns where the last whole one
+// ends. Anything after that is a write that a crash cut short.
+pub fn read_all<E>(
+  file: io.File,
+  start: Size,
+  visit: fn(Size, [u8]) fails E | io.Error | Damaged,
+) -> Size {
+  size = file.size()
+  var offset = start
+  while read_payload(file, offset, size) is some(payload) {
+    visit(offset, payload)
+    offset += header_size + payload.size
+  }
+
+  if has_header_after(file, offset, size) { fail Damaged { offset } }
+  offset
+}
+
+fn read_payload(file: io.File, offset: Size, size: Size) -> List<u8>? {
+  header = try decode_header(offset, try file.read_exact(offset, header_size))
+  if header.payload_size > size - offset - header_size { return none }
+  payload = try file.read_exact(offset + header_size, header.payload_size)
+  if crc.crc32c(0, payload) != header.checksum { return none }
+  payload
+}
+
+fn has_header_after(file: io.File, offset: Size, size: Size) -> Bool {
+  for from in offset + 1..size by search_window {
+    wanted = min(search_window + header_size, size - from)
+    bytes = file.read_exact(from, wanted) else fail file.error(:changed)
+    for at in 0..bytes.size {
+      if decode_header(from + at, bytes[at..]) is not none { return true }
+    }
+  }
+
+  false
+}
