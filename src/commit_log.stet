@@ -1,0 +1,100 @@
+// The file that keeps a store: every commit, in order. After a signature it has a frame for each
+// batch of commits that were synced together.
+import bytes { Bytes }
+import io
+import ./framing { Damaged }
+import ./values { Value }
+
+const signature = "occ log 1\n"
+
+// A nil among the writes removes that record.
+pub data Commit {
+  number: Size,
+  transaction: Text,
+  procedure: Text,
+  arguments: List<Value>,
+  writes: Map<Text, Value>,
+}
+
+Commit is Bytes { is_saved = true }
+
+// What the commits so far have left.
+pub data Recovered { values: Map<Text, Value> = Map(), last_commit: Size = 0 }
+
+pub fn Recovered.apply(edit self, commit: Commit) {
+  for key, value in commit.writes {
+    if value is :nil { @values.swap_remove(key) } else { @values[key] = value }
+  }
+
+  @last_commit = commit.number
+}
+
+pub fn path_in(folder: Path) -> Path { "{folder}/commits.log" }
+
+// Passes on each commit, without changing the store. It waits for any run to end.
+pub fn read<E>(folder: Path, visit: fn(Commit) fails E | io.Error | Damaged) {
+  file = io.open(path_in(folder))
+  file.lock(shared: true)
+  _ = replay(file, visit)
+}
+
+// Passes on each commit, and returns where the last whole batch ends.
+fn replay<E>(file: io.File, visit: fn(Commit) fails E | io.Error | Damaged) -> Size {
+  if file.read_exact(0, signature.size) != signature.bytes { fail Damaged { offset: 0 } }
+  var last_commit = 0
+  framing.read_all(file, signature.size, (offset, batch) => {
+    var at = 0
+    while at < batch.size {
+      commit = bytes.try_decode_at<Commit>(batch, edit at) else fail Damaged { offset }
+      if commit.number != last_commit + 1 { fail Damaged { offset } }
+      last_commit = commit.number
+      visit(commit)
+    }
+  })
+}
+
+// The log, open for adding. Other runs and readers wait until it's dropped.
+pub program_only unique type Writer {
+  file: io.Appender,
+  pub readonly unsaved: List<u8> = [],
+  pub readonly discarded_bytes: Size,  // The size of the torn end that was cut off.
+}
+
+// Opens the log, or creates it, and passes on each commit that it has.
+pub fn open(folder: Path, visit: fn(Commit)) -> Writer {
+  path = path_in(folder)
+  io.make_folders(folder)
+  if not io.exists(path) {
+    io.save_new(path, signature) catch io.Error { reason: :exists, .. } {}
+  }
+
+  var file = io.open_appender(path)
+  end = replay(file.file, commit => visit(commit))
+  discarded_bytes = file.size - end
+  file.cut_to(end)
+
+  // A run that was killed may have left a batch unsynced, and no frame may follow one like that.
+  file.sync()
+  Writer { file, discarded_bytes }
+}
+
+// Adds a commit to the batch that `save` will write.
+pub fn Writer.add(edit self, commit: Commit) { bytes.encode_to(commit, edit @unsaved) }
+
+// Makes the commits that have been added durable, all or none.
+pub fn Writer.save(edit self) {
+  claim if succeeds { @unsaved.is_empty() }
+  claim if succeeds and not (old @unsaved).is_empty() { io.Appender.sync returned _ }
+
+  if @unsaved.is_empty() { return }
+  write_frame(edit @file, @unsaved)
+  @unsaved.clear()
+}
+
+// Ends the log with an empty frame, so that damage to the last batch can't pass for a torn write.
+pub fn Writer.seal(edit self) { write_frame(edit @file, []) }
+
+fn write_frame(edit file: io.Appender, payload: [u8]) {
+  file.add(framing.encode(file.size, payload))
+  file.sync()
+}

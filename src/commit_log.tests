@@ -1,0 +1,69 @@
+import system { FakeDisk }
+
+with Fs, Disk, FileInfo, FileControl = FakeDisk.new()
+
+const path = "db/commits.log"
+
+fn commit_of(number: Size, key: Text = "k", value: Value = :number(1)) -> Commit {
+  writes = Map.of_pairs([(key, value)])
+  Commit { number, transaction: "t", procedure: "p", arguments: [value], writes }
+}
+
+fn save_batch(commits: [Commit], is_sealed: Bool = false) {
+  var log = open("db", _ => {})
+  for commit in commits { log.add(commit) }
+  log.save()
+  if is_sealed { log.seal() }
+}
+
+fn commits_in_log() -> List<Commit> {
+  var commits = List<Commit>()
+  read("db", commit => commits.push(commit))
+  commits
+}
+
+test "commits read back in order, across runs" (key: Text, value: Value) {
+  commits = [commit_of(1, key, value), commit_of(2), commit_of(3, key, value)]
+  save_batch(commits[..2], is_sealed: true)
+  save_batch(commits[2..])
+  expect commits_in_log() == commits
+}
+
+test "recovery keeps the last write of each record, and drops those that were removed" {
+  var recovered = Recovered {}
+  recovered.apply(commit_of(1, "a", :number(1)))
+  recovered.apply(commit_of(2, "b", :number(2)))
+  recovered.apply(commit_of(3, "b", :text("")))
+  recovered.apply(commit_of(4, "a", :nil))
+  expect recovered == Recovered { values: Map.of_pairs([("b", Value.text(""))]), last_commit: 4 }
+}
+
+test "a torn batch is dropped whole, and the next one takes its place" {
+  save_batch([commit_of(1)])
+  whole = Fs.files[path].size
+  save_batch([commit_of(2), commit_of(3)])
+  Fs.files[path].truncate(Fs.files[path].size - 1)
+  torn = Fs.files[path].size - whole
+  expect commits_in_log() == [commit_of(1)]
+  expect open("db", _ => {}).discarded_bytes == torn
+
+  save_batch([commit_of(2, "other")])
+  expect commits_in_log() == [commit_of(1), commit_of(2, "other")]
+}
+
+test "damage to any byte before the seal is refused, and the file is left as it is" {
+  save_batch([commit_of(1)], is_sealed: true)
+  whole = copy Fs.files[path]
+  for at in 0..whole.size - 16 {
+    var damaged = copy whole
+    damaged[at] ^= 1
+    Fs.files[path] = damaged
+    expect open("db", _ => {}) fails Damaged { .. }
+    expect Fs.files[path] == damaged
+  }
+}
+
+test "a gap in the commits' numbers is damage" {
+  save_batch([commit_of(1), commit_of(3)])
+  expect commits_in_log() fails Damaged { offset: 10 }
+}
