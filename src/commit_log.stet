@@ -5,6 +5,7 @@ import io
 import ./framing { Damaged }
 import ./values { Value }
 
+const file_name = "commits.log"
 const signature = "occ log 1\n"
 
 // A nil among the writes removes that record.
@@ -29,11 +30,9 @@ pub fn Recovered.apply(edit self, commit: Commit) {
   @last_commit = commit.number
 }
 
-pub fn path_in(folder: Path) -> Path { "{folder}/commits.log" }
-
 // Passes on each commit, without changing the store. It waits for any run to end.
 pub fn read<E>(folder: Path, visit: fn(Commit) fails E | io.Error | Damaged) {
-  file = io.open(path_in(folder))
+  file = io.open("{folder}/{file_name}")
   file.lock(shared: true)
   _ = replay(file, visit)
 }
@@ -62,7 +61,7 @@ pub program_only unique type Writer {
 
 // Opens the log, or creates it, and passes on each commit that it has.
 pub fn open(folder: Path, visit: fn(Commit)) -> Writer {
-  path = path_in(folder)
+  path: Path = "{folder}/{file_name}"
   io.make_folders(folder)
   if not io.exists(path) {
     io.save_new(path, signature) catch io.Error { reason: :exists, .. } {}
