@@ -5,12 +5,16 @@ import scan
 import system
 import ./engine { LossLimit }
 import ./framing { Damaged }
+import ./listings
+import ./output { OutputLost }
 import ./scripts
-import ./session { OutputLost }
+import ./session
 
 // A durable record store, whose transactions run without locks and retry when they lose.
 type Command =
   | run(store: cli.File, script: cli.FileOrDash, RunOptions)  // run a script on a store
+  | dump(store: cli.File)                                     // print the records
+  | log(store: cli.File)                                      // print the commits, in order
 
 data RunOptions {
   turn_after: LossLimit = 3,  // give a transaction a protected turn after N losses
@@ -39,6 +43,8 @@ fn perform(command: Command) {
       settings = session.Settings { turn_after: options.turn_after, is_quiet: options.is_quiet }
       session.run(store.path(), read_script(script), settings)
     }
+    :dump(store) => listings.print_records(store.path())
+    :log(store) => listings.print_commits(store.path())
   }
 }
 

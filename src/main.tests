@@ -61,7 +61,9 @@ test "a torn end is removed with a warning, and a damaged log is refused" with s
 
     log[30] ^= 1
     write_file("db/commits.log", log)
-    expect run_command("run db once") == refusal(3, "the store's log is damaged at byte 10")
+    for command in ["run db once", "dump db", "log db"] {
+      expect run_command(command) == refusal(3, "the store's log is damaged at byte 10")
+    }
   })
 }
 
@@ -70,5 +72,35 @@ test "a reader that goes away ends the run with 4" with scenarios {
     process = start_command("run db once")
     process.close_output()
     expect process.wait_for_exit(1m) == 4
+  })
+}
+
+test "dump prints the records by key, and log prints the winners in order" with scenarios {
+  script = """
+    proc set(key, value) \{ write(key, value)  write("last", key) }
+    proc look() \{ x = read("a") }
+    proc refuse() \{ write("a", 0)  abort("no") }
+    begin t1 set("z", "é")  begin t2 set("a", -1)  begin t3 set("gone", true)
+    commit t2  commit t1  commit t3
+    begin t4 refuse()  begin t5 look()  begin t6 set("gone", nil)
+    """
+  with_tool(() => {
+    expect run_command("dump db")
+      == refusal(3, `can't use the store: "db/commits.log": no such file or folder`)
+    _ = run_command("run db -", input: script)
+    expect run_command("dump db").stdout == """
+      "a" = -1
+      "last" = "gone"
+      "z" = "é"
+
+      """
+    expect run_command("log db").stdout == """
+      #1 t2 set("a", -1): "a" = -1, "last" = "a"
+      #2 t1 set("z", "é"): "z" = "é", "last" = "z"
+      #3 t3 set("gone", true): "gone" = true, "last" = "gone"
+      #4 t5 look(): no writes
+      #5 t6 set("gone", nil): "gone" = nil, "last" = "gone"
+
+      """
   })
 }

@@ -3,6 +3,7 @@
 import io
 import ./commit_log { Commit, Recovered, Writer }
 import ./engine { Engine, Event, LossLimit }
+import ./output { Output }
 import ./schedule
 import ./scripts { Script }
 import ./store { Store }
@@ -13,8 +14,6 @@ const batch_size = 1 << 18
 
 pub data Settings { turn_after: LossLimit, is_quiet: Bool }
 
-pub data OutputLost { cause: io.Error }
-
 pub fn run(folder: Path, script: Script, settings: Settings) {
   var recovered = Recovered {}
   var log = commit_log.open(folder, commit => recovered.apply(commit))
@@ -23,7 +22,7 @@ pub fn run(folder: Path, script: Script, settings: Settings) {
   }
 
   var running = Engine.new(Store.new(recovered.values, recovered.last_commit), settings.turn_after)
-  var lines = Transcript.new(script.names, settings.is_quiet), output = ""
+  var lines = Transcript.new(script.names, settings.is_quiet), out = Output {}
   schedule.run(script.commands, edit running, report => {
     if report is :happened(Event { id, outcome: :committed(win) }) {
       log.add(Commit {
@@ -35,24 +34,20 @@ pub fn run(folder: Path, script: Script, settings: Settings) {
       })
     }
 
-    lines.add(report, edit output)
-    if log.unsaved.size + output.size >= batch_size { save_and_print(edit log, edit output) }
+    lines.add(report, edit out.text)
+    if log.unsaved.size + out.text.size >= batch_size { save_and_print(edit log, edit out) }
   })
 
-  save_and_print(edit log, edit output)
+  save_and_print(edit log, edit out)
   log.seal()
-  print(lines.summary())
+  out.text.add(lines.summary())
+  out.print()
 }
 
-fn save_and_print(edit log: Writer, edit output: Text) {
+fn save_and_print(edit log: Writer, edit out: Output) {
   // Nothing is reported until the log has been saved.
   claim before io.write_stdout(_) { Writer.save returned _ }
 
   log.save()
-  print(output)
-  output.clear()
-}
-
-pub fn print(text: Str) {
-  io.write_stdout(text) catch cause { fail OutputLost { cause } }
+  out.print()
 }
