@@ -53,6 +53,13 @@ pub fn Attempt.step(edit self, store: Store) -> Access? {
   claim if (old self).is_current(store) { @is_current(store) }
   claim if result is none { @request() is :commit | :abort(_) }
 
+  // Validation sees each record that was read from the store, as it was when it was first read.
+  claim if (old self).request() is :get(key) and not (old @writes).has(key) {
+    @reads.get(key) == ((old @reads).get(key) else store.get(key))
+  }
+
+  claim every key, seen in old @reads { @reads.get(key) == seen }
+
   match copy @machine.request {
     :get(key) => {
       value = @writes.get(key) else @reads.get_or_insert(key, store.get(key)).value
