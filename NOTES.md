@@ -16,3 +16,28 @@
 4. Nobody starves: every transaction ends, after no more losses than it takes to earn a turn.
 5. A commit that was reported survives a kill or a power cut, and no commit survives in part.
 6. Every retry names a record that the loser read and that someone else then changed.
+
+## Other rules that a user would notice
+- Any committed write is a change, even of the same value, or one that's later undone. So is creating a
+  record that was read as missing.
+- Writing a record without reading it never causes its writer to lose. The later commit's value stays.
+- A transaction sees its own writes, and gets the same value if it reads a record twice.
+- If several of its reads are stale, a retry names the earliest, and the last commit that wrote it.
+- An abort is validated like a commit. If its reads are stale, it counts as a loss and reruns.
+- Overflow, division by zero or a value of the wrong kind aborts the transaction, and names the line.
+  Division rounds toward zero, and only numbers can be ordered.
+- Writing nil deletes a record. A variable that was set only in a branch that didn't run is nil.
+- Procedures have no loops or calls, so every turn ends. Blocks and expressions nest at most 100 deep.
+- A text has no escapes, and can't hold a quote or a control character.
+- There's one turn at a time, in the order that they were earned, and a transaction takes no steps
+  while it waits for its own. When a turn ends, the commits that it held are validated in the order
+  that they arrived, before the next turn starts.
+- A command for a transaction that's waiting or has ended says so, and does nothing.
+- A transaction that only reads gets a commit number and a place in the log. An abort gets neither.
+- A script is checked whole before it runs, so one with a mistake changes nothing.
+- A run that's stopped, even by a closed output pipe, keeps a prefix of its commits. That may go past
+  the last one that it printed. Transactions that were open are forgotten.
+- A run has the store to itself. Other runs, `dump` and `log` wait for it, and it waits for them.
+- A run removes a torn end from the log, with a warning. Damage before that is refused, and nothing is
+  changed. A log that has lost its end, or damage to the last batch of a killed run, looks like a torn end.
+- The log is never shortened. Each command replays all of it, and the records have to fit in memory.

@@ -172,3 +172,24 @@ test "whatever fails, each reported commit is kept, and the store goes on" with 
     if interrupted.exit_code == 0 { expect kept == whole }
   })
 }
+
+const bank_example: [u8] = embed "../examples/bank.occ"
+
+test "the README's example" with scenarios {
+  with_tool(() => {
+    expect run_command("run bank - --turn-after 1 --quiet", input: bank_example).stdout == """
+      opening commits as #1
+      tip commits as #2
+      rent retries: "ann" was changed by tip in #2 (loss 1, which earns a protected turn)
+      rent starts its protected turn
+      gift is held back by the protected turn of rent
+      rent commits as #3
+      gift retries: "ann" was changed by rent in #3 (loss 1, which earns a protected turn)
+      gift starts its protected turn
+      gift aborts: ann has only 35
+      done: 3 commits, 1 abort, 2 retries, 2 protected turns
+
+      """
+    expect run_command("dump bank").stdout == "\"ann\" = 35\n\"bob\" = 70\n"
+  })
+}
