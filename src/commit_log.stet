@@ -90,8 +90,11 @@ pub fn Writer.save(edit self) {
   @unsaved.clear()
 }
 
-// Ends the log with an empty frame, so that damage to the last batch can't pass for a torn write.
-pub fn Writer.seal(edit self) { write_frame(edit @file, []) }
+// Saves the last batch, and adds an empty frame, so that damage to it can't pass for a torn write.
+pub fn Writer.seal(edit self) {
+  @save()
+  write_frame(edit @file, [])
+}
 
 fn write_frame(edit file: io.Appender, payload: [u8]) {
   file.add(framing.encode(file.size, payload))

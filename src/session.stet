@@ -15,6 +15,8 @@ const batch_size = 1 << 18
 pub data Settings { turn_after: LossLimit, is_quiet: Bool }
 
 pub fn run(folder: Path, script: Script, settings: Settings) {
+  claim never uses Stdout except [save_and_print]
+
   var recovered = Recovered {}
   var log = commit_log.open(folder, commit => recovered.apply(commit))
   if log.discarded_bytes > 0 {
@@ -38,10 +40,9 @@ pub fn run(folder: Path, script: Script, settings: Settings) {
     if log.unsaved.size + out.text.size >= batch_size { save_and_print(edit log, edit out) }
   })
 
-  save_and_print(edit log, edit out)
   log.seal()
   out.text.add(lines.summary())
-  out.print()
+  save_and_print(edit log, edit out)
 }
 
 fn save_and_print(edit log: Writer, edit out: Output) {
