@@ -3,6 +3,8 @@ import server/scenarios {
   CommandResult, check_all_or_nothing, check_concurrent, power_loss, read_file_bytes, run_command,
   start_command, write_file,
 }
+import ./jobs { Job, Jobs, crowd, script_of }
+import ./onlooker { Onlooker }
 
 const bump = "proc bump(key) \{ write(key, read(key) ?? 0 + 1) }\n"
 
@@ -106,6 +108,30 @@ test "dump prints the records by key, and log prints the winners in order" with 
 
       """
   })
+}
+
+// Splits the jobs between two runs on one store, with a power cut after each.
+fn check_stored(jobs: [Job], seed: u64, turn_after: Int) {
+  with_tool(() => {
+    var watcher = Onlooker.new()
+    for share in [jobs[..jobs.size / 2], jobs[jobs.size / 2..]] {
+      run = run_command("run db - --turn-after {turn_after}", input: script_of(share, seed))
+      expect run.exit_code == 0 and run.stderr == ""
+      watcher.watch(share, turn_after, run.stdout)
+
+      power_loss()
+      expect run_command("log db") == CommandResult { stdout: watcher.log() }
+      expect run_command("dump db") == CommandResult { stdout: watcher.dump() }
+    }
+  })
+}
+
+test "any interleaving stores what its winners leave alone" (jobs: Jobs, seed: u64) with scenarios {
+  check_stored(jobs, seed, each(1..=3))
+}
+
+test "so does a crowd on the same records" (seed: u64) with scenarios {
+  check_stored(crowd(), seed, each(1..=3))
 }
 
 table Concurrent | arguments: Str {
