@@ -14,7 +14,8 @@
 2. Running the committed procedures one at a time, in commit order, gives exactly the stored records.
 3. A transaction on its protected turn never loses to a conflict.
 4. Nobody starves: every transaction ends, after no more losses than it takes to earn a turn.
-5. A commit that was reported survives a kill or a power cut, and no commit survives in part.
+5. A commit that was reported, by a run, `log` or `dump`, survives a kill or a power cut, and no commit
+   survives in part.
 6. Every retry names a record that the loser read and that someone else then changed.
 
 ## Other rules that a user would notice
@@ -38,6 +39,7 @@
 - A run that's stopped, even by a closed output pipe, keeps a prefix of its commits. That may go past
   the last one that it printed. Transactions that were open are forgotten.
 - A run has the store to itself. Other runs, `dump` and `log` wait for it, and it waits for them.
+- `dump` and `log` first sync a log whose last run didn't finish, and exit with 3 if they can't.
 - A run removes a torn end from the log, with a warning. Damage before that is refused, and nothing is
   changed. A log that has lost its end, or damage to the last batch of a killed run, looks like a torn end.
 - The log is never shortened. Each command replays all of it, and the records have to fit in memory.

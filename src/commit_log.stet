@@ -34,6 +34,10 @@ pub fn Recovered.apply(edit self, commit: Commit) {
 pub fn read<E>(folder: Path, visit: fn(Commit) fails E | io.Error | Damaged) {
   file = io.open("{folder}/{file_name}")
   file.lock(shared: true)
+
+  // A run that was killed may have left a batch unsynced, and a power cut mustn't take back what
+  // has been shown. A sealed log needs no sync, so it can be read from a disk that has none.
+  if not framing.ends_with_empty_frame(file) { file.sync() }
   _ = replay(file, visit)
 }
 

@@ -67,3 +67,14 @@ test "a gap in the commits' numbers is damage" {
   save_batch([commit_of(1), commit_of(3)])
   expect commits_in_log() fails Damaged { offset: 10 }
 }
+
+test "reading needs a sync unless the log is sealed" {
+  save_batch([commit_of(1)], is_sealed: true)
+  Disk.syncs_before_failure = 0
+  expect commits_in_log() == [commit_of(1)]
+
+  Disk.syncs_before_failure = none
+  save_batch([commit_of(2)])
+  Disk.syncs_before_failure = 0
+  expect commits_in_log() fails io.Error { .. }
+}

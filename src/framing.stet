@@ -52,6 +52,12 @@ pub fn read_all<E>(
   offset
 }
 
+// If this is true, every payload in the file has been synced.
+pub fn ends_with_empty_frame(file: io.File) -> Bool {
+  offset = Size.of(file.size() - header_size) else return false
+  file.read_exact(offset, header_size) == encode(offset, [])
+}
+
 fn read_payload(file: io.File, offset: Size, size: Size) -> List<u8>? {
   header = try decode_header(offset, try file.read_exact(offset, header_size))
   if header.payload_size > size - offset - header_size { return none }

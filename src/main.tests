@@ -1,7 +1,8 @@
 // These tests run the real main on a simulated machine.
+import sim
 import server/scenarios {
-  CommandResult, check_all_or_nothing, check_concurrent, power_loss, read_file_bytes, run_command,
-  start_command, write_file,
+  CommandResult, check_all_or_nothing, check_concurrent, kill, power_loss, read_file_bytes,
+  run_command, start_command, write_file,
 }
 import ./jobs { Job, Jobs, crowd, script_of }
 import ./onlooker { Onlooker }
@@ -196,6 +197,27 @@ test "whatever fails, each reported commit is kept, and the store goes on" with 
     expect whole.starts_with(kept) and kept.lines().size >= reported
     expect rest == "{kept.lines().size + 1} last bump(\"other\"): \"other\" = 1\n"
     if interrupted.exit_code == 0 { expect kept == whole }
+  })
+}
+
+// Kills a command just before its nth file operation. Returns false if it doesn't make that many.
+fn kill_at(operation: Int, command: Str) -> Bool {
+  (_, killed) = sim.pause_at_file_operation(operation, 1m, () => run_command(command), _ => kill())
+  killed is not none
+}
+
+test "what log or dump has shown of a killed run survives a power cut" with scenarios {
+  listing = each("log db", "dump db")
+  operation = each(1..=40)
+  with_tool(() => {
+    _ = run_command("run db once")
+    was_killed = kill_at(operation, "run db race")
+    if operation == 40 { expect not was_killed }  // So no operation was left out.
+
+    shown = run_command(listing)
+    expect shown.exit_code == 0
+    power_loss()
+    expect run_command(listing) == shown
   })
 }
 
