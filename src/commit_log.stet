@@ -65,6 +65,11 @@ pub program_only unique type Writer {
 
 // Opens the log, or creates it, and passes on each commit that it has.
 pub fn open(folder: Path, visit: fn(Commit)) -> Writer {
+  // All that it found is durable before anything is added.
+  claim if succeeds {
+    io.Appender.sync returned _ and result.file.synced_size == result.file.size
+  }
+
   path: Path = "{folder}/{file_name}"
   io.make_folders(folder)
   if not io.exists(path) {

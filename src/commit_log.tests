@@ -51,6 +51,32 @@ test "a torn batch is dropped whole, and the next one takes its place" {
   expect commits_in_log() == [commit_of(1), commit_of(2, "other")]
 }
 
+test "a killed run, another run and then a power cut leave a log that can be read" {
+  wide: Value = :text("w".repeat(2000))  // It spans several sectors, which can be lost one by one.
+  save_batch([commit_of(1)], is_sealed: true)
+  (killed_after, cut_after) = (each(0..8), each(0..8))
+  Disk.snapshot_at = killed_after
+  save_batch([commit_of(2, "killed", wide)])
+  if killed_after == 7 { expect not Disk.has_snapshot() }  // So no change was left out.
+
+  with Fs, Disk, FileInfo, FileControl = Disk.at_snapshot() {
+    // This doesn't use `read`, whose own sync would do the next run's job.
+    var expected = List<Commit>()
+    _ = replay(io.open(path), commit => expected.push(commit))
+    expected.push(commit_of(expected.size + 1, "next", wide))
+
+    var is_saved = true
+    Disk.power_loss_after = cut_after
+    save_batch(expected.last_items(1)) catch _ { is_saved = false }
+    if cut_after == 7 { expect is_saved }
+    Disk.restart(each(0..12))
+
+    kept = commits_in_log()
+    expect kept.size >= 1 and kept == expected.first_items(kept.size)
+    if is_saved { expect kept == expected }
+  }
+}
+
 test "damage to any byte before the seal is refused, and the file is left as it is" {
   save_batch([commit_of(1)], is_sealed: true)
   whole = copy Fs.files[path]
