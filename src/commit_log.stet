@@ -32,6 +32,10 @@ pub fn Recovered.apply(edit self, commit: Commit) {
 
 // Passes on each commit, without changing the store. It waits for any run to end.
 pub fn read<E>(folder: Path, visit: fn(Commit) fails E | io.Error | Damaged) {
+  claim before replay(_, _) { io.File.lock returned _ and io.File.unlock never called } except [
+    visit,
+  ]
+
   file = io.open("{folder}/{file_name}")
   file.lock(shared: true)
 

@@ -151,6 +151,48 @@ test "two commands at once act as if one ran after the other" with scenarios {
   })
 }
 
+// Pauses `first` before a file operation, and starts `second`. Returns what they printed, and
+// whether `second` waited, or none if `first` doesn't make that many operations.
+fn overlap(first: Str, operation: Int, second: Str) -> (Text, Text, Bool)? {
+  (paused, during) = sim.pause_at_file_operation(
+    operation,
+    1m,
+    () => run_command(first),
+    _ => {
+      process = start_command(second)
+      (process, process.wait_for_exit(10s) is none)
+    },
+  )
+
+  (process, has_waited) = try during
+  expect paused.exit_code == 0 and process.wait_for_exit(1m) == 0
+  (paused.stdout, process.stdout(), has_waited)
+}
+
+test "a listing waits for a run that has the store" with scenarios {
+  listing = each("log db", "dump db")
+  operation = each(1..=50)
+  with_tool(() => {
+    _ = run_command("run db once")
+    before = run_command(listing).stdout
+    (_, shown, has_waited) = overlap("run db race", operation, listing) else return
+    expect operation < 50  // So no operation was left out.
+    expect shown == if has_waited { run_command(listing).stdout } else { before }
+  })
+}
+
+test "a run waits for a listing that has the store" with scenarios {
+  listing = each("log db", "dump db")
+  operation = each(1..=30)
+  with_tool(() => {
+    _ = run_command("run db once")
+    before = run_command(listing).stdout
+    (shown, _, has_waited) = overlap(listing, operation, "run db race") else return
+    expect operation < 30
+    expect shown == if has_waited { before } else { run_command(listing).stdout }
+  })
+}
+
 test "two runs can create the same store at once" with scenarios {
   with_tool(() => check_concurrent("run db once", "run db race", reads: ["log db"]))
 }
