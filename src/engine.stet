@@ -26,16 +26,27 @@ pub data Event { id: Id, outcome: Outcome }
 
 type Transaction { id: Id, attempt: Attempt, losses: Size = 0 }
 
+// The call that a transaction began with, and the losses that have been reported for it.
+pub spec data Standing { call: Call, losses: Int }
+
 // Each transaction that hasn't ended is in one of four places.
 pub type Engine {
   pub readonly store: Store,
   pub readonly turn_after: LossLimit,
   begun: Size = 0,
   running: Map<Id, Transaction> = Map(),
-  turn: Transaction? = none,             // It's running on its protected turn.
-  held: Deque<Transaction> = Deque(),    // They'll try to commit when that turn ends.
+  turn: Transaction? = none,  // It's running on its protected turn.
+  held: Deque<Transaction> = Deque(),  // They'll try to commit when that turn ends.
   queued: Deque<Transaction> = Deque(),  // They've earned a turn, and will rerun on it.
+  pub readonly standings: ProofOnly<List<Standing>> = proof_only([]),  // At their ids.
 }
+  // No transaction is in two places, and none changes its call or forgets a loss.
+  claim @standings.size == @begun and every id: Id { @places(id) <= 1 }
+  claim every id, each in @running { each.id == id and each.keeps(@standings) }
+  claim if @turn is some(holder) { holder.keeps(@standings) }
+  claim every each in @held { each.keeps(@standings) }
+  claim every each in @queued { each.keeps(@standings) }
+
   // Nothing that a protected transaction has read ever changes.
   claim if @turn is some(holder) { holder.attempt.is_current(@store) }
   claim every waiting in @queued { waiting.attempt.reads.is_empty() }
@@ -46,15 +57,60 @@ pub type Engine {
     unprotected.losses < @turn_after and unprotected.attempt.request() is :commit
   }
 
+spec fn Transaction.keeps(self, standings: [Standing]) -> Bool {
+  standings.get(@id) is some(standing)
+    and identical(standing.call, @attempt.call)
+    and standing.losses == @losses
+}
+
+// The number of places that hold this transaction.
+pub spec fn Engine.places(self, id: Id) -> Int {
+  (if @running.has(id) { 1 } else { 0 })
+    + (if @turn is some(holder) and holder.id == id { 1 } else { 0 })
+    + @held.items().count(each => each.id == id)
+    + @queued.items().count(each => each.id == id)
+}
+
+pub spec fn Outcome.is_ending(self) -> Bool { self is :committed(_) | :aborted(_) }
+
+// All that an event does to the transactions. It's about one that's open, and only a commit or an
+// abort closes that one. The others stay as they were.
+pub spec fn accounts_for(id: Id, outcome: Outcome, before: Engine, after: Engine) -> Bool {
+  before.places(id) == 1
+    and after.places(id) == (if outcome.is_ending() { 0 } else { 1 })
+    and (every other: Id { other == id or after.places(other) == before.places(other) })
+    and is_noted(id, outcome, before.standings, after.standings)
+}
+
+// A commit is of the call that began, and each loss is counted.
+spec fn is_noted(id: Id, outcome: Outcome, before: [Standing], after: [Standing]) -> Bool {
+  before.get(id) is some(standing) and match outcome {
+    :lost(loss) => loss.count == standing.losses + 1
+      and identical(after, before.with_item_at(id, Standing { ..standing, losses: loss.count }))
+    :committed(win) => identical(win.call, standing.call) and identical(after, before)
+    else => identical(after, before)
+  }
+}
+
 pub fn Engine.new(take store: Store, turn_after: LossLimit) -> Engine {
+  claim identical(result.store, store)
+    and result.turn_after == turn_after
+    and result.standings.is_empty()
+
   Engine { store, turn_after }
 }
 
 pub fn Engine.begin(edit self, take call: Call) -> Id {
   claim identical(@turn, old @turn) and identical(@store, old @store)
+  claim result == (old @standings).size
+    and identical(@standings, old @standings + [Standing { call: old call, losses: 0 }])
+  claim every id: Id {
+    @places(id) == if id == result { 1 } else { (old self).places(id) }
+  }
 
   id = @begun
   @begun += 1
+  @standings = proof_only(@standings + [Standing { call, losses: 0 }])
   @running[id] = Transaction { id, attempt: Attempt.new(call) }
   id
 }
@@ -73,6 +129,14 @@ pub fn Engine.runnable(self) -> List<Id> {
 // Has a transaction make one read, one write or its try at committing. Returns none if it has ended
 // or is waiting. After each step, call `wake` until it returns none.
 pub fn Engine.step(edit self, id: Id) -> Event? {
+  claim if result is some(event) {
+    accounts_for(event.id, event.outcome, old self, self)
+  } else {
+    identical(self, old self)
+  }
+
+  claim if result is some(event) { event.id == id }
+
   // A transaction on its protected turn never waits or loses, and keeps the turn until it ends.
   claim if (old self).protected() == id {
     result is some(event) and match event.outcome {
@@ -98,6 +162,12 @@ fn Engine.step_protected(edit self) -> Outcome {
 }
 
 fn Engine.step_unprotected(edit self, id: Id) -> Outcome? {
+  claim if result is some(outcome) {
+    accounts_for(id, outcome, old self, self)
+  } else {
+    identical(self, old self)
+  }
+
   edit stepping = try @running.get(id)
   if stepping.attempt.step(@store) is some(access) { return :accessed(access) }
 
@@ -117,6 +187,12 @@ fn would_write(attempt: Attempt) -> Bool {
 // Moves on one transaction that was waiting for a turn to end, or returns none if none can move.
 // The commits that a turn held back go before the next turn, so that turns can't starve them.
 pub fn Engine.wake(edit self) -> Event? {
+  claim if result is some(event) {
+    accounts_for(event.id, event.outcome, old self, self)
+  } else {
+    identical(self, old self)
+  }
+
   claim if old @turn is not none { result is none and identical(self, old self) }
   claim if result is some(event) and event.outcome is :lost(loss) { loss.count <= @turn_after }
 
@@ -141,6 +217,19 @@ pub fn Engine.wake(edit self) -> Event? {
 fn Engine.conclude(edit self, take transaction: Transaction) -> Outcome {
   proved require transaction.attempt.request() is :commit | :abort(_)
   proved require @turn is none or not would_write(transaction.attempt)
+  proved require @places(transaction.id) == 0 and transaction.keeps(@standings)
+
+  claim is_noted((old transaction).id, result, old @standings, @standings)
+
+  // Only a loser stays open.
+  claim every other: Id {
+    @places(other)
+      == if other == (old transaction).id and not result.is_ending() {
+        1
+      } else {
+        (old self).places(other)
+      }
+  }
 
   // It loses only for a record that it read and that has changed, and the loss names that record.
   claim (result is :lost(_)) == not (old transaction).attempt.is_current(old @store)
@@ -156,6 +245,8 @@ fn Engine.conclude(edit self, take transaction: Transaction) -> Outcome {
   if attempt.first_conflict(@store) is some(key) {
     count = losses + 1
     earns_turn = count >= @turn_after
+    @standings =
+      proof_only(@standings.with_item_at(id, Standing { call: attempt.call, losses: count }))
     rerun = Transaction { id, attempt: Attempt.new(attempt.call), losses: count }
     if earns_turn { @queued.push_back(rerun) } else { @running[id] = rerun }
     return :lost(Loss { changed_by: @store.get(key).version, key, count, earns_turn })
