@@ -1,7 +1,7 @@
 // Runs transactions a step at a time, in whatever order its caller chooses.
 import ./attempts { Access, Attempt }
 import ./machine { Call }
-import ./store { Store }
+import ./store { Record, Store }
 import ./values { Value }
 
 // Transactions are numbered from 0, in the order that they begin.
@@ -73,13 +73,48 @@ pub spec fn Engine.places(self, id: Id) -> Int {
 
 pub spec fn Outcome.is_ending(self) -> Bool { self is :committed(_) | :aborted(_) }
 
-// All that an event does to the transactions. It's about one that's open, and only a commit or an
-// abort closes that one. The others stay as they were.
+// All that an event does. It's about a transaction that's open, and only a commit or an abort
+// closes that one. The others stay open or closed, as they were.
 pub spec fn accounts_for(id: Id, outcome: Outcome, before: Engine, after: Engine) -> Bool {
   before.places(id) == 1
     and after.places(id) == (if outcome.is_ending() { 0 } else { 1 })
     and (every other: Id { other == id or after.places(other) == before.places(other) })
     and is_noted(id, outcome, before.standings, after.standings)
+    and is_applied(outcome, before.store, after.store)
+    and if outcome is :lost(loss) { before.has_stale_read(id, loss) } else { true }
+}
+
+// Only a commit changes the store, and it changes it just as its Win says.
+pub spec fn is_applied(outcome: Outcome, before: Store, after: Store) -> Bool {
+  :committed(win) = outcome else return identical(after, before)
+  win.number == before.last_commit + 1
+    and after.last_commit == win.number
+    and identical(after.initial, before.initial)
+    and after.committed.last() is some(completed)
+    and after.committed == before.committed + [completed]
+    and completed.call == win.call
+    and every key: Text {
+      after.get(key)
+        == if win.writes.get(key) is some(value) {
+          Record { value, version: win.number }
+        } else {
+          before.get(key)
+        }
+    }
+}
+
+spec fn Engine.has_stale_read(self, id: Id, loss: Loss) -> Bool {
+  (@running.get(id) is some(loser) and is_cause(loss, loser.attempt, @store))
+    or (@held.items().first() is some(loser)
+      and loser.id == id
+      and is_cause(loss, loser.attempt, @store))
+}
+
+// The loss names a record that the attempt read, and the last of the commits that have changed it.
+spec fn is_cause(loss: Loss, attempt: Attempt, store: Store) -> Bool {
+  attempt.reads.get(loss.key) is some(seen)
+    and seen != store.get(loss.key)
+    and loss.changed_by == store.get(loss.key).version
 }
 
 // A commit is of the call that began, and each loss is counted.
@@ -234,12 +269,10 @@ fn Engine.conclude(edit self, take transaction: Transaction) -> Outcome {
   // It loses only for a record that it read and that has changed, and the loss names that record.
   claim (result is :lost(_)) == not (old transaction).attempt.is_current(old @store)
   claim if result is :lost(loss) {
-    (old transaction).attempt.reads.get(loss.key) is some(seen)
-      and seen != @store.get(loss.key)
-      and loss.count == (old transaction).losses + 1
+    is_cause(loss, (old transaction).attempt, @store) and loss.count == (old transaction).losses + 1
   }
 
-  claim result is :committed(_) or identical(@store, old @store)
+  claim is_applied(result, old @store, @store)
 
   Transaction { id, attempt, losses } = take transaction
   if attempt.first_conflict(@store) is some(key) {

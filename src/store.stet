@@ -10,8 +10,8 @@ pub data Record { value: Value = :nil, version: Size = 0 }
 pub type Store {
   records: Map<Text, Record>,
   pub readonly last_commit: Size,
-  initial: ProofOnly<SpecMap<Text, Value>>,
-  committed: ProofOnly<List<Completed>> = proof_only([]),
+  pub readonly initial: ProofOnly<SpecMap<Text, Value>>,
+  pub readonly committed: ProofOnly<List<Completed>> = proof_only([]),
 }
   claim every _, record in @records { record.version <= @last_commit }
   // Running the committed procedures one at a time, in commit order, gives exactly these records.
@@ -22,6 +22,7 @@ pub type Store {
 // Opens a store on the values that commits 1 to `last_commit` left.
 pub fn Store.new(values: Map<Text, Value>, last_commit: Size) -> Store {
   claim result.last_commit == last_commit and result.committed.is_empty()
+  claim identical(result.initial, SpecMap.of(values))
   claim every key: Text { result.get(key).value == (values.get(key) else :nil) }
 
   var records = Map<Text, Record>()
