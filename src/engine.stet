@@ -71,7 +71,25 @@ pub spec fn Engine.places(self, id: Id) -> Int {
     + @queued.items().count(each => each.id == id)
 }
 
+// Nobody is left waiting for a turn that isn't being taken.
+pub spec fn Engine.is_settled(self) -> Bool {
+  @turn is not none or (@held.is_empty() and @queued.is_empty())
+}
+
+pub spec fn Engine.has_ended_all(self) -> Bool {
+  every id: Id { @places(id) == 0 }
+}
+
 pub spec fn Outcome.is_ending(self) -> Bool { self is :committed(_) | :aborted(_) }
+
+// All that a begin does. It opens a transaction with the next id.
+pub spec fn is_begun(id: Id, call: Call, before: Engine, after: Engine) -> Bool {
+  id == before.standings.size
+    and identical(after.standings, before.standings + [Standing { call, losses: 0 }])
+    and identical(after.store, before.store)
+    and after.places(id) == 1
+    and every other: Id { other == id or after.places(other) == before.places(other) }
+}
 
 // All that an event does. It's about a transaction that's open, and only a commit or an abort
 // closes that one. The others stay open or closed, as they were.
@@ -131,17 +149,14 @@ pub fn Engine.new(take store: Store, turn_after: LossLimit) -> Engine {
   claim identical(result.store, store)
     and result.turn_after == turn_after
     and result.standings.is_empty()
+    and result.is_settled()
 
   Engine { store, turn_after }
 }
 
 pub fn Engine.begin(edit self, take call: Call) -> Id {
-  claim identical(@turn, old @turn) and identical(@store, old @store)
-  claim result == (old @standings).size
-    and identical(@standings, old @standings + [Standing { call: old call, losses: 0 }])
-  claim every id: Id {
-    @places(id) == if id == result { 1 } else { (old self).places(id) }
-  }
+  claim identical(@turn, old @turn) and is_begun(result, old call, old self, self)
+  claim @is_settled() == (old self).is_settled()
 
   id = @begun
   @begun += 1
@@ -155,6 +170,8 @@ pub fn Engine.protected(self) -> Id? { @turn?.id }
 
 // Returns the transactions that can take a step, in the order that they began.
 pub fn Engine.runnable(self) -> List<Id> {
+  claim if result.is_empty() and @is_settled() { @has_ended_all() }
+
   var ids = @running.keys()
   if @protected() is some(holder) { ids.push(holder) }
   ids.sort()
@@ -230,11 +247,7 @@ pub fn Engine.wake(edit self) -> Event? {
 
   claim if old @turn is not none { result is none and identical(self, old self) }
   claim if result is some(event) and event.outcome is :lost(loss) { loss.count <= @turn_after }
-
-  // Nobody is left waiting for a turn that isn't being taken.
-  claim if result is none {
-    @turn is not none or (@held.is_empty() and @queued.is_empty())
-  }
+  claim if result is none { @is_settled() }
 
   if @turn is not none { return none }
   if @held.pop_front() is some(released) {

@@ -1,4 +1,5 @@
 import ./engine { LossLimit, Outcome }
+import ./helpers { reports_of }
 import ./jobs { Job, Jobs, Key, crowd, script_of }
 import ./store { Store }
 import ./values { Value }
@@ -61,9 +62,9 @@ fn Model.check(edit self, id: Id, outcome: Outcome) {
 fn check_run(jobs: [Job], seed: u64, turn_after: LossLimit) {
   var running = Engine.new(Store.new(Map(), 0), turn_after)
   var model = Model { turn_after, watched: jobs.map(job => Watched { job }) }
-  run(scripts.parse(script_of(jobs, seed)).commands, edit running, report => {
+  for report in reports_of(scripts.parse(script_of(jobs, seed)).commands, edit running) {
     if report is :happened(event) { model.check(event.id, event.outcome) }
-  })
+  }
 
   expect model.watched.all(seen => seen.has_ended)
   for key in Key.all {

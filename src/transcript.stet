@@ -5,8 +5,8 @@ import ./schedule { Report }
 pub type Transcript {
   names: List<Text>,
   is_quiet: Bool,
-  winners: Map<Size, Id> = Map(),  // By the numbers of their commits.
-  ended: Set<Id> = Set(),
+  pub readonly winners: Map<Size, Id> = Map(),  // By the numbers of their commits.
+  pub readonly ended: Set<Id> = Set(),
   retries: Int = 0,
   turns: Int = 0,
 }
@@ -18,6 +18,12 @@ pub fn Transcript.new(take names: List<Text>, is_quiet: Bool) -> Transcript {
 
 // Adds the report's line to `out`.
 pub fn Transcript.add(edit self, report: Report, edit out: Text) {
+  claim every id: Id {
+    @ended.has(id)
+      == ((old @ended).has(id)
+        or (report is :happened(event) and event.id == id and event.outcome.is_ending()))
+  }
+
   match report {
     :began(id, call) => if not @is_quiet { out.add("{@names[id]} begins {call.literal()}\n") }
     :idle(id) => {

@@ -1,4 +1,5 @@
 import ./engine { Engine, LossLimit }
+import ./helpers { reports_of }
 import ./scripts
 import ./store { Store }
 
@@ -12,7 +13,7 @@ fn transcript_of(commands: Str, turn_after: LossLimit = 3, is_quiet: Bool = fals
   script = scripts.parse(procedures + commands)
   var running = Engine.new(Store.new(Map(), 0), turn_after)
   var transcript = Transcript.new(script.names, is_quiet), out = ""
-  schedule.run(script.commands, edit running, report => transcript.add(report, edit out))
+  for report in reports_of(script.commands, edit running) { transcript.add(report, edit out) }
   out + transcript.summary().trim_end()
 }
 
