@@ -19,6 +19,24 @@ pub data Commit {
 
 Commit is Bytes { is_saved = true }
 
+// The payload of a batch's frame.
+pub spec fn payload_of(batch: [Commit]) -> [u8] {
+  last = batch.last() else return []
+  payload_of(batch[..batch.size - 1]) + bytes.written(last)
+}
+
+// The bytes of these batches, in a log that has the first of them at `start`.
+pub spec fn frames_of(start: Int, batches: [List<Commit>]) -> [u8] {
+  last = batches.last() else return []
+  before = frames_of(start, batches[..batches.size - 1])
+  before + framing.frame_of(start + before.size, payload_of(last))
+}
+
+pub spec fn commits_in(batches: [List<Commit>]) -> [Commit] {
+  last = batches.last() else return []
+  commits_in(batches[..batches.size - 1]) + last
+}
+
 // What the commits so far have left.
 pub data Recovered { values: Map<Text, Value> = Map(), last_commit: Size = 0 }
 
@@ -65,14 +83,33 @@ pub program_only unique type Writer {
   file: io.Appender,
   pub readonly unsaved: List<u8> = [],
   pub readonly discarded_bytes: Size,  // The size of the torn end that was cut off.
+  pub readonly saved: ProofOnly<List<List<Commit>>> = proof_only([]),  // By this writer.
+  pub readonly batch: ProofOnly<List<Commit>> = proof_only([]),
+}
+  claim @unsaved == payload_of(@batch)
+
+// The file has gained just the saved batches, and has been synced. It's true unless a call fails.
+pub spec fn Writer.is_sound(self) -> Bool {
+  @file.added == frames_of(@file.size - @file.added.size, @saved)
+    and @file.synced_size == @file.size
+}
+
+// Every commit that has been added, in order.
+pub spec fn Writer.commits(self) -> [Commit] { commits_in(@saved) + @batch }
+
+// These commits are in the file and synced, and there are no others.
+pub spec fn Writer.has_saved(self, commits: [Commit]) -> Bool {
+  @is_sound()
+    and identical(commits_in(@saved), commits)
+    and @batch.is_empty()
+    and @unsaved.is_empty()
 }
 
 // Opens the log, or creates it, and passes on each commit that it has.
 pub fn open(folder: Path, visit: fn(Commit)) -> Writer {
   // All that it found is durable before anything is added.
-  claim if succeeds {
-    io.Appender.sync returned _ and result.file.synced_size == result.file.size
-  }
+  claim if succeeds { io.Appender.sync returned _ and result.is_sound() }
+  claim if succeeds { result.commits().is_empty() }
 
   path: Path = "{folder}/{file_name}"
   io.make_folders(folder)
@@ -91,25 +128,41 @@ pub fn open(folder: Path, visit: fn(Commit)) -> Writer {
 }
 
 // Adds a commit to the batch that `save` will write.
-pub fn Writer.add(edit self, commit: Commit) { bytes.encode_to(commit, edit @unsaved) }
+pub fn Writer.add(edit self, commit: Commit) {
+  claim identical(@commits(), (old self).commits() + [commit])
+    and @is_sound() == (old self).is_sound()
+
+  bytes.encode_to(commit, edit @unsaved)
+  @batch = proof_only(@batch + [commit])
+}
 
 // Makes the commits that have been added durable, all or none.
 pub fn Writer.save(edit self) {
-  claim if succeeds { @unsaved.is_empty() }
+  proved require @is_sound()
+  claim if succeeds { @has_saved((old self).commits()) }
   claim if succeeds and not (old @unsaved).is_empty() { io.Appender.sync returned _ }
 
-  if @unsaved.is_empty() { return }
-  write_frame(edit @file, @unsaved)
-  @unsaved.clear()
+  if not @unsaved.is_empty() { @write_batch() }
 }
 
 // Saves the last batch, and adds an empty frame, so that damage to it can't pass for a torn write.
 pub fn Writer.seal(edit self) {
+  proved require @is_sound()
+  claim if succeeds { @has_saved((old self).commits()) }
+
   @save()
-  write_frame(edit @file, [])
+  @write_batch()
 }
 
-fn write_frame(edit file: io.Appender, payload: [u8]) {
-  file.add(framing.encode(file.size, payload))
-  file.sync()
+fn Writer.write_batch(edit self) {
+  // No frame is written until the one before it has been synced.
+  proved require @is_sound()
+  claim if succeeds {
+    @has_saved((old self).commits()) and io.Appender.sync returned _
+  }
+
+  @file.add(framing.encode(@file.size, @unsaved))
+  @file.sync()
+  @unsaved.clear()
+  (@saved, @batch) = (proof_only(@saved + [@batch]), proof_only([]))
 }

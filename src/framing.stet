@@ -13,8 +13,21 @@ pub data Damaged { offset: Size }
 
 data Header { payload_size: Size, checksum: u32 }
 
+// The bytes of a frame, for claims.
+pub spec fn frame_of(offset: Int, payload: [u8]) -> [u8] {
+  opaque
+
+  claim result.size == header_size + payload.size
+
+  fields = u64.wrap(payload.size).le_bytes()[..] + crc.crc32c_of(0, payload).le_bytes()[..]
+  checksum = crc.crc32c_of(crc.crc32c_of(0, u64.wrap(offset).le_bytes()), fields)
+  fields + checksum.le_bytes()[..] + payload
+}
+
 // Returns the bytes of a frame that will be written at this offset.
 pub fn encode(offset: Size, payload: [u8]) -> List<u8> {
+  claim result == frame_of(offset, payload)
+
   var frame = List<u8>()
   frame.put_le64(u64(payload.size))
   frame.put_le32(crc.crc32c(0, payload))

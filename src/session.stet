@@ -59,7 +59,7 @@ Session is Listener {
 
 // The transcript has an ending for just those transactions that have begun and are no longer open.
 spec fn Session.has_followed(self, engine: Engine) -> Bool {
-  every id: Id {
+  @log.is_sound() and every id: Id {
     @lines.ended.has(id) == (id < engine.standings.size and engine.places(id) == 0)
   }
 }
@@ -67,6 +67,7 @@ spec fn Session.has_followed(self, engine: Engine) -> Bool {
 fn Session.close(edit self, engine: ProofOnly<Engine>) {
   // A run only says that it's done once each of its transactions has committed or aborted.
   proved require every id: Id { @lines.ended.has(id) == (id < engine.standings.size) }
+  proved require @log.is_sound()
 
   @log.seal()
   @out.text.add(@lines.summary())
@@ -74,6 +75,8 @@ fn Session.close(edit self, engine: ProofOnly<Engine>) {
 }
 
 fn Session.save_and_print(edit self) {
+  proved require @log.is_sound()
+
   // Nothing is reported until the log has been saved.
   claim before io.write_stdout(_) { Writer.save returned _ }
 
