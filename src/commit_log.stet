@@ -37,15 +37,44 @@ pub spec fn commits_in(batches: [List<Commit>]) -> [Commit] {
   commits_in(batches[..batches.size - 1]) + last
 }
 
+// What a log of these commits stores under a key: the last value that one of them wrote there.
+pub spec fn stored_value(commits: [Commit], key: Text) -> Value {
+  last = commits.last() else return :nil
+  last.writes.get(key) else stored_value(commits[..commits.size - 1], key)
+}
+
 // What the commits so far have left.
-pub data Recovered { values: Map<Text, Value> = Map(), last_commit: Size = 0 }
+pub type Recovered {
+  pub readonly values: Map<Text, Value> = Map(),
+  pub readonly last_commit: Size = 0,
+  pub readonly commits: ProofOnly<List<Commit>> = proof_only([]),
+}
+  claim every key: Text { (@values.get(key) else :nil) == stored_value(@commits, key) }
+  claim every _, value in @values { value is not :nil }
+  claim @last_commit == (@commits.last()?.number else 0)
+
+pub fn Recovered.new() -> Recovered { Recovered {} }
 
 pub fn Recovered.apply(edit self, commit: Commit) {
-  for key, value in commit.writes {
-    if value is :nil { @values.swap_remove(key) } else { @values[key] = value }
+  claim identical(@commits, old @commits + [commit])
+
+  overwrite(edit @values, commit.writes)
+  @last_commit = commit.number
+  @commits = proof_only(@commits + [commit])
+}
+
+fn overwrite(edit values: Map<Text, Value>, writes: Map<Text, Value>) {
+  claim every key: Text {
+    if writes.get(key) is some(value) {
+      if value is :nil { not values.has(key) } else { values.get(key) == some(value) }
+    } else {
+      values.get(key) == (old values).get(key)
+    }
   }
 
-  @last_commit = commit.number
+  for key, value in writes {
+    if value is :nil { values.swap_remove(key) } else { values[key] = value }
+  }
 }
 
 // Passes on each commit, without changing the store. It waits for any run to end.

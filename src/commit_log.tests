@@ -35,7 +35,7 @@ test "recovery keeps the last write of each record, and drops those that were re
   recovered.apply(commit_of(2, "b", :number(2)))
   recovered.apply(commit_of(3, "b", :text("")))
   recovered.apply(commit_of(4, "a", :nil))
-  expect recovered == Recovered { values: Map.of_pairs([("b", Value.text(""))]), last_commit: 4 }
+  expect recovered.values == Map.of_pairs([("b", Value.text(""))]) and recovered.last_commit == 4
 }
 
 test "a torn batch is dropped whole, and the next one takes its place" {

@@ -4,7 +4,7 @@ import ./output { Output }
 
 // Prints each record, in the order of their keys.
 pub fn print_records(folder: Path) {
-  var recovered = Recovered {}, out = Output {}
+  var recovered = Recovered.new(), out = Output {}
   commit_log.read(folder, commit => recovered.apply(commit))
   for key in recovered.values.keys().sorted() {
     out.text.add("\"{key}\" = {recovered.values[key].literal()}\n")

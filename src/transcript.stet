@@ -1,5 +1,5 @@
 // Words what happens in a run, a line for each thing.
-import ./engine { Id, Outcome }
+import ./engine { Event, Id, Outcome }
 import ./schedule { Report }
 
 pub type Transcript {
@@ -18,6 +18,12 @@ pub fn Transcript.new(take names: List<Text>, is_quiet: Bool) -> Transcript {
 
 // Adds the report's line to `out`.
 pub fn Transcript.add(edit self, report: Report, edit out: Text) {
+  claim every number: Size {
+    @winners.has(number)
+      == ((old @winners).has(number)
+        or (report is :happened(Event { outcome: :committed(win), .. }) and win.number == number))
+  }
+
   claim every id: Id {
     @ended.has(id)
       == ((old @ended).has(id)
