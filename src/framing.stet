@@ -24,6 +24,26 @@ pub spec fn frame_of(offset: Int, payload: [u8]) -> [u8] {
   fields + checksum.le_bytes()[..] + payload
 }
 
+// The payload of the frame at this offset, if a whole one is there.
+pub spec fn payload_at(contents: [u8], offset: Int) -> [u8]? {
+  opaque
+
+  claim if result is some(payload) { offset + header_size + payload.size <= contents.size }
+
+  header = try contents.slice(offset, offset + header_size)
+  size = Int(try header.le64(0))
+  payload = try contents.slice(offset + header_size, offset + header_size + size)
+  checksum = crc.crc32c_of(crc.crc32c_of(0, u64.wrap(offset).le_bytes()), header[..12])
+  if header.le32(12) != checksum or header.le32(8) != crc.crc32c_of(0, payload) { return none }
+  payload
+}
+
+// A frame reads back as it was written, whatever is around it.
+pub proof fn frame_reads_back(contents: [u8], offset: Int, payload: [u8]) {
+  require contents.size <= Size.max_items(), appears_at(contents, frame_of(offset, payload), offset)
+  claim payload_at(contents, offset) == payload
+}
+
 // Returns the bytes of a frame that will be written at this offset.
 pub fn encode(offset: Size, payload: [u8]) -> List<u8> {
   claim result == frame_of(offset, payload)
@@ -72,6 +92,13 @@ pub fn ends_with_empty_frame(file: io.File) -> Bool {
 }
 
 fn read_payload(file: io.File, offset: Size, size: Size) -> List<u8>? {
+  claim never uses files except [files.read]
+  claim every contents: List<u8> {
+    if succeeds and io.holds(file.name, contents) and size == contents.size {
+      result == payload_at(contents, offset)
+    }
+  }
+
   header = try decode_header(offset, try file.read_exact(offset, header_size))
   if header.payload_size > size - offset - header_size { return none }
   payload = try file.read_exact(offset + header_size, header.payload_size)
