@@ -1,5 +1,7 @@
 // The file that keeps a store: every commit, in order. After a signature it has a frame for each
 // batch of commits that were synced together.
+part replaying, replaying_proofs
+
 import bytes { Bytes }
 import io
 import ./framing { Damaged }
@@ -30,6 +32,15 @@ pub spec fn frames_of(start: Int, batches: [List<Commit>]) -> [u8] {
   last = batches.last() else return []
   before = frames_of(start, batches[..batches.size - 1])
   before + framing.frame_of(start + before.size, payload_of(last))
+}
+
+// What a run adds goes on from what it found, so the reader's claims cover a log of many runs.
+pub proof fn runs_join(start: Int, found: [List<Commit>], added: [List<Commit>]) {
+  claim frames_of(start, found + added)
+    == frames_of(start, found) + frames_of(start + frames_of(start, found).size, added)
+  decreases added.size
+
+  if not added.is_empty() { runs_join(start, found, added[..added.size - 1]) }
 }
 
 pub spec fn commits_in(batches: [List<Commit>]) -> [Commit] {
@@ -78,10 +89,11 @@ fn overwrite(edit values: Map<Text, Value>, writes: Map<Text, Value>) {
 }
 
 // Passes on each commit, without changing the store. It waits for any run to end.
-pub fn read<E>(folder: Path, visit: fn(Commit) fails E | io.Error | Damaged) {
-  claim before replay(_, _) { io.File.lock returned _ and io.File.unlock never called } except [
-    visit,
-  ]
+pub fn read<E>(folder: Path, visit: fn(Commit) fails E) {
+  claim before replay(_, _) {
+    // So no run can add to the log, or cut it, while it's being read.
+    io.File.lock returned _ and io.File.unlock never called
+  } except [visit]
 
   file = io.open("{folder}/{file_name}")
   file.lock(shared: true)
@@ -90,21 +102,6 @@ pub fn read<E>(folder: Path, visit: fn(Commit) fails E | io.Error | Damaged) {
   // has been shown. A sealed log needs no sync, so it can be read from a disk that has none.
   if not framing.ends_with_empty_frame(file) { file.sync() }
   _ = replay(file, visit)
-}
-
-// Passes on each commit, and returns where the last whole batch ends.
-fn replay<E>(file: io.File, visit: fn(Commit) fails E | io.Error | Damaged) -> Size {
-  if file.read_exact(0, signature.size) != signature.bytes { fail Damaged { offset: 0 } }
-  var last_commit = 0
-  framing.read_all(file, signature.size, (offset, batch) => {
-    var at = 0
-    while at < batch.size {
-      commit = bytes.try_decode_at<Commit>(batch, edit at) else fail Damaged { offset }
-      if commit.number != last_commit + 1 { fail Damaged { offset } }
-      last_commit = commit.number
-      visit(commit)
-    }
-  })
 }
 
 // The log, open for adding. Other runs and readers wait until it's dropped.
@@ -140,6 +137,9 @@ pub fn open(folder: Path, visit: fn(Commit)) -> Writer {
   claim if succeeds { io.Appender.sync returned _ and result.is_sound() }
   claim if succeeds { result.commits().is_empty() }
 
+  // It cuts off only what `replay` has found to be a torn end.
+  claim before io.Appender.cut_to(_, size) { last replay returned end and size == end }
+
   path: Path = "{folder}/{file_name}"
   io.make_folders(folder)
   if not io.exists(path) {
@@ -147,7 +147,7 @@ pub fn open(folder: Path, visit: fn(Commit)) -> Writer {
   }
 
   var file = io.open_appender(path)
-  end = replay(file.file, commit => visit(commit))
+  end = replay(file.file, visit)
   discarded_bytes = file.size - end
   file.cut_to(end)
 

@@ -5,7 +5,7 @@
 import crc
 import io
 
-const header_size = 16
+pub const header_size = 16
 const search_window = 1 << 16
 
 // The file had been synced past this offset, and what's there now isn't what was written.
@@ -67,22 +67,40 @@ fn decode_header(offset: Size, bytes: [u8]) -> Header? {
   Header { payload_size, checksum: try bytes.le32(8) }
 }
 
-// Passes on the offset and payload of each frame from `start`, and returns where the last whole one
-// ends. Anything after that is a write that a crash cut short.
-pub fn read_all<E>(
-  file: io.File,
-  start: Size,
-  visit: fn(Size, [u8]) fails E | io.Error | Damaged,
-) -> Size {
-  size = file.size()
-  var offset = start
-  while read_payload(file, offset, size) is some(payload) {
-    visit(offset, payload)
-    offset += header_size + payload.size
+// Reads a file's frames in order. `offset` is where the last one that it returned ends.
+pub type Reader { pub readonly offset: Size, pub readonly file_size: Size }
+
+pub fn Reader.new(file: io.File, start: Size) -> Reader {
+  Reader { offset: start, file_size: file.size() }
+}
+
+// Returns the next payload. If there's none, what's left is a write that a crash cut short.
+pub fn Reader.next(edit self, file: io.File) -> List<u8>? {
+  claim never uses files except [files.read]
+  claim @file_size == old @file_size
+  claim if succeeds {
+    @offset == old @offset + if result is some(payload) { header_size + payload.size } else { 0 }
   }
 
-  if has_header_after(file, offset, size) { fail Damaged { offset } }
-  offset
+  claim every contents: List<u8> {
+    if io.holds(file.name, contents) and @file_size == contents.size {
+      if succeeds {
+        result == payload_at(contents, old @offset)
+      } else if fails Damaged(_) {
+        payload_at(contents, old @offset) is none and old @offset < contents.size
+      } else {
+        true
+      }
+    }
+  }
+
+  if read_payload(file, @offset, @file_size) is some(payload) {
+    @offset += header_size + payload.size
+    return payload
+  }
+
+  if has_header_after(file, @offset, @file_size) { fail Damaged { offset: @offset } }
+  none
 }
 
 // If this is true, every payload in the file has been synced.

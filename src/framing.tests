@@ -10,9 +10,10 @@ fn framed(payloads: [Text]) -> List<u8> {
 
 fn read_back(bytes: [u8]) -> (List<Text>, Int) {
   Fs.files["frames"] = copy bytes
-  var payloads = List<Text>()
-  end = read_all(io.open("frames"), 0, (_, payload) => payloads.push(payload.utf8_lossy()))
-  (payloads, end)
+  file = io.open("frames")
+  var frames = Reader.new(file, 0), payloads = List<Text>()
+  while frames.next(file) is some(payload) { payloads.push(payload.utf8_lossy()) }
+  (payloads, frames.offset)
 }
 
 test "frames read back as they were written" (payloads: List<Text>) {

@@ -1,0 +1,138 @@
+// Reads a log's commits back from its file.
+part of commit_log
+
+// A log file's bytes, which begin with some batches as a Writer saved them. Anything may follow.
+spec data Image { contents: List<u8>, batches: List<List<Commit>> }
+
+// Where the first `count` batches end.
+spec fn Image.end_of(self, count: Int) -> Int {
+  signature.size + frames_of(signature.size, @batches.first_items(count)).size
+}
+
+spec fn Image.is_in(self, file: io.File) -> Bool { io.holds(file.name, @contents) and @is_valid() }
+
+spec fn Image.is_valid(self) -> Bool {
+  @contents.size <= Size.max_items()
+    and appears_at(@contents, frames_of(signature.size, @batches), signature.size)
+}
+
+// It has the signature, nothing after the batches, and no gap in the commits' numbers.
+spec fn Image.is_intact(self) -> Bool {
+  appears_at(@contents, signature.bytes, 0)
+    and @contents.size == @end_of(@batches.size)
+    and every i, commit in commits_in(@batches) { commit.number == i + 1 }
+}
+
+// Passes on each commit, and returns where the last whole batch ends.
+fn replay<E>(file: io.File, visit: fn(Commit) fails E) -> Size {
+  claim never uses files except [files.read, visit]
+
+  // Whatever follows the batches that were saved whole, it passes on their commits first and in
+  // order. It leaves none out, and takes none of them for a torn end.
+  claim before pass_on(commit, _) {
+    every image: Image {
+      if image.is_in(file) and commits_in(image.batches).get(pass_on.calls.size) is some(next) {
+        identical(commit, next)
+      }
+    }
+  } except [visit]
+
+  claim every image: Image {
+    if succeeds and image.is_in(file) {
+      pass_on.calls.size >= commits_in(image.batches).size
+        and result >= image.end_of(image.batches.size)
+    }
+  } except [visit]
+
+  // An intact log is never called damaged, and gives nothing more.
+  claim every image: Image {
+    if image.is_in(file) and image.is_intact() {
+      not fails Damaged(_) and pass_on.calls.size <= commits_in(image.batches).size
+    }
+  } except [visit]
+
+  if file.read_exact(0, signature.size) != signature.bytes { fail Damaged { offset: 0 } }
+  var frames = framing.Reader.new(file, signature.size), last_commit = 0
+  spec var done = 0
+  loop {
+    invariant done >= 0 and last_commit == pass_on.calls.size
+    invariant every image: Image {
+      if image.is_in(file) {
+        frames.file_size == image.contents.size
+          and image.has_reached(done, frames.offset, last_commit)
+          and (done <= image.batches.size or not image.is_intact())
+      }
+    }
+
+    offset = frames.offset
+    prove every image: Image {
+      if image.is_in(file) and done < image.batches.size {
+        image.is_next(done, offset, last_commit)
+      }
+    } by {
+      batch_reads_back(image, done)
+      batch_is_next(image, done)
+    }
+
+    payload = frames.next(file) else return offset
+    batch = decode_batch(payload) else fail Damaged { offset }
+    prove every image: Image {
+      if image.is_in(file) and done < image.batches.size {
+        identical(batch, Batch { commits: image.batches[done] }.commits)
+      }
+    }
+
+    spec first = last_commit
+    for i, commit in batch {
+      invariant last_commit == first + i and last_commit == pass_on.calls.size
+
+      if commit.number != last_commit + 1 { fail Damaged { offset } }
+      last_commit = commit.number
+      pass_on(commit, visit)
+    }
+
+    spec done += 1
+  }
+}
+
+// Claims can count this function's calls, as they can't a closure's.
+fn pass_on<E>(commit: Commit, visit: fn(Commit) fails E) { visit(commit) }
+
+spec data Batch { commits: List<Commit> }
+
+fn decode_batch(payload: [u8]) -> List<Commit>? {
+  claim every batch: Batch {
+    if payload == payload_of(batch.commits) {
+      result is some(commits) and identical(commits, batch.commits)
+    }
+  }
+
+  proof maps_go_by_entries()
+  var commits = List<Commit>(), at = 0
+  while at < payload.size {
+    invariant every batch: Batch {
+      if payload == payload_of(batch.commits) {
+        commits.size <= batch.commits.size
+          and identical(commits, batch.commits[..commits.size])
+          and at == payload_of(batch.commits[..commits.size]).size
+      }
+    }
+
+    prove every batch: Batch {
+      if payload == payload_of(batch.commits) {
+        commits.size < batch.commits.size
+          and at <= payload_of(batch.commits[..=commits.size]).size <= payload.size
+          and bytes.spells(
+            payload[at..payload_of(batch.commits[..=commits.size]).size],
+            batch.commits[commits.size],
+          )
+      }
+    } by {
+      if commits.size < batch.commits.size { prefix_payload(batch.commits, commits.size + 1) }
+    }
+
+    commits.push(try bytes.try_decode_at<Commit>(payload, edit at))
+  }
+
+  commits
+}
