@@ -94,6 +94,13 @@ test "a gap in the commits' numbers is damage" {
   expect commits_in_log() fails Damaged { offset: 10 }
 }
 
+test "a whole frame that doesn't hold commits is damage, and isn't cut off" {
+  log = concat([signature, framing.encode(signature.size, bytes.encode(commit_of(1)) + [0xff])])
+  Fs.files[path] = log
+  expect open("db", _ => {}) fails Damaged { offset: 10 }
+  expect Fs.files[path] == log
+}
+
 test "reading needs a sync unless the log is sealed" {
   save_batch([commit_of(1)], is_sealed: true)
   Disk.syncs_before_failure = 0

@@ -1,4 +1,5 @@
 // These tests run the real main on a simulated machine.
+import codec
 import sim
 import server/scenarios {
   CommandResult, check_all_or_nothing, check_concurrent, kill, power_loss, read_file_bytes,
@@ -108,6 +109,32 @@ test "dump prints the records by key, and log prints the winners in order" with 
       #5 t6 set("gone", nil): "gone" = nil, "last" = "gone"
 
       """
+  })
+}
+
+// Two runs of the first version wrote this. Writer and reader could change together, and only the
+// stores that people already have would show it.
+const first_format = """
+  6f6363206c6f6720310a4e000000000000005a6cc577df87b1578531132a22766bcee129e762416ec1766b392b014161
+  0162c1d8f3416ec1766b392b01437365748531132a22766bcee129e7624174c1d8f342c3a941620262c1d8f34174c1d8
+  f342c3a9437365740000000000000000000000005ca9e21a4400000000000000dec3b3dfe7852c478531132a22766bce
+  e129e762416ec04ff541630362c1d8f3416ec04ff5437365748531132a22766bcee129e7624166c1292d0141640462c1
+  d8f34166c1292d0143736574000000000000000000000000252b91ed
+  """
+
+test "a log that the first version wrote can still be read" with scenarios {
+  with_tool(() => {
+    log = codec.from_hex(first_format.replace("\n", "")) else panic("it's hex")
+    write_file("db/commits.log", log)
+    expect run_command("log db").stdout == """
+      #1 a set("n", -300): "n" = -300
+      #2 b set("t", "é"): "t" = "é"
+      #3 c set("n", nil): "n" = nil
+      #4 d set("f", true): "f" = true
+
+      """
+    expect run_command("run db once -q").stdout.starts_with("t commits as #5\n")
+    expect run_command("dump db").stdout == "\"f\" = true\n\"n\" = 1\n\"t\" = \"é\"\n"
   })
 }
 
