@@ -46,12 +46,19 @@ pub fn Attempt.new(take call: Call) -> Attempt {
 // Returns what the attempt will do next.
 pub fn Attempt.request(self) -> read Request { @machine.request }
 
+pub spec fn Attempt.steps_left(self) -> Int { @machine.steps_left() }
+
 // Makes the attempt's next read or write. Returns none if it has reached its commit or an abort.
 // An attempt sees its own writes, and a record that it reads twice gives the same value.
 pub fn Attempt.step(edit self, store: Store) -> Access? {
   claim @call == old @call
   claim if (old self).is_current(store) { @is_current(store) }
   claim if result is none { @request() is :commit | :abort(_) }
+  claim if result is none {
+    identical(self, old self)
+  } else {
+    @steps_left() < (old self).steps_left()
+  }
 
   // Validation sees each record that was read from the store, as it was when it was first read.
   claim if (old self).request() is :get(key) and not (old @writes).has(key) {

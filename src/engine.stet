@@ -51,7 +51,9 @@ pub type Engine {
   claim if @turn is some(holder) { holder.attempt.is_current(@store) }
   claim every waiting in @queued { waiting.attempt.reads.is_empty() }
 
-  // Nobody who has earned a turn has to run without one.
+  // A turn takes just so many losses, and nobody who has earned one has to run without it.
+  claim if @turn is some(holder) { holder.losses == @turn_after }
+  claim every waiting in @queued { waiting.losses == @turn_after }
   claim every _, unprotected in @running { unprotected.losses < @turn_after }
   claim every unprotected in @held {
     unprotected.losses < @turn_after and unprotected.attempt.request() is :commit
@@ -79,6 +81,33 @@ pub spec fn Engine.is_settled(self) -> Bool {
 pub spec fn Engine.has_ended_all(self) -> Bool {
   every id: Id { @places(id) == 0 }
 }
+
+// The most tries at committing that the open transactions can still make.
+pub spec fn Engine.tries_left(self) -> Int {
+  claim result >= 0
+
+  @running.values().sum(each => @turn_after - each.losses + 1)
+    + @held.items().sum(each => @turn_after - each.losses + 1)
+    + @queued.size
+    + (if @turn is none { 0 } else { 1 })
+}
+
+// The most events that there can be before the next of those tries.
+pub spec fn Engine.steps_left(self) -> Int {
+  claim result >= 0
+
+  @running.values().sum(each => each.attempt.steps_left() + 1)
+    + @queued.items().sum(each => each.attempt.steps_left() + 1)
+    + (if @turn is some(holder) { holder.attempt.steps_left() } else { 0 })
+}
+
+// Neither count can be negative, so this can't happen forever.
+pub spec fn Engine.is_nearer_end_than(self, before: Engine) -> Bool {
+  @tries_left() < before.tries_left()
+    or (@tries_left() == before.tries_left() and @steps_left() < before.steps_left())
+}
+
+pub spec fn Engine.can_step(self, id: Id) -> Bool { @running.has(id) or @protected() == id }
 
 pub spec fn Outcome.is_ending(self) -> Bool { self is :committed(_) | :aborted(_) }
 
@@ -171,6 +200,7 @@ pub fn Engine.protected(self) -> Id? { @turn?.id }
 // Returns the transactions that can take a step, in the order that they began.
 pub fn Engine.runnable(self) -> List<Id> {
   claim if result.is_empty() and @is_settled() { @has_ended_all() }
+  claim every id in result { @can_step(id) }
 
   var ids = @running.keys()
   if @protected() is some(holder) { ids.push(holder) }
@@ -187,7 +217,8 @@ pub fn Engine.step(edit self, id: Id) -> Event? {
     identical(self, old self)
   }
 
-  claim if result is some(event) { event.id == id }
+  claim if result is some(event) { event.id == id and @is_nearer_end_than(old self) }
+  claim (result is not none) == (old self).can_step(id)
 
   // A transaction on its protected turn never waits or loses, and keeps the turn until it ends.
   claim if (old self).protected() == id {
@@ -215,7 +246,7 @@ fn Engine.step_protected(edit self) -> Outcome {
 
 fn Engine.step_unprotected(edit self, id: Id) -> Outcome? {
   claim if result is some(outcome) {
-    accounts_for(id, outcome, old self, self)
+    accounts_for(id, outcome, old self, self) and @is_nearer_end_than(old self)
   } else {
     identical(self, old self)
   }
@@ -247,7 +278,7 @@ pub fn Engine.wake(edit self) -> Event? {
 
   claim if old @turn is not none { result is none and identical(self, old self) }
   claim if result is some(event) and event.outcome is :lost(loss) { loss.count <= @turn_after }
-  claim if result is none { @is_settled() }
+  claim if result is none { @is_settled() } else { @is_nearer_end_than(old self) }
 
   if @turn is not none { return none }
   if @held.pop_front() is some(released) {
@@ -266,8 +297,12 @@ fn Engine.conclude(edit self, take transaction: Transaction) -> Outcome {
   proved require transaction.attempt.request() is :commit | :abort(_)
   proved require @turn is none or not would_write(transaction.attempt)
   proved require @places(transaction.id) == 0 and transaction.keeps(@standings)
+  proved require transaction.losses < @turn_after
+    or (transaction.losses == @turn_after and transaction.attempt.is_current(@store))
 
   claim is_noted((old transaction).id, result, old @standings, @standings)
+
+  claim @tries_left() <= (old self).tries_left() + @turn_after - (old transaction).losses
 
   // Only a loser stays open.
   claim every other: Id {

@@ -18,6 +18,14 @@ pub type Operation =
   | write_record
   | abort
 
+fn Operation.goes_forward(self, position: Int) -> Bool {
+  match self {
+    :jump(target) | :jump_unless(target) | :jump_if_present(target) | :jump_if_is(_, target) =>
+      target > position
+    else => true
+  }
+}
+
 pub data Instruction { operation: Operation, line: Int }
 
 // The parameters are the first variables, and the others start as nil.
@@ -26,7 +34,7 @@ pub data Procedure {
   parameter_count: Size,
   variable_count: Size,
   code: List<Instruction>,
-}
+} where every position, instruction in code { instruction.operation.goes_forward(position) }
 
 pub data Call { procedure: Frozen<Procedure>, arguments: List<Value> }
 
@@ -38,6 +46,13 @@ pub type Machine {
   variables: List<Value>,
   stack: List<Value> = [],
   next: Size = 0,
+}
+
+// It won't make more reads and writes than this.
+pub spec fn Machine.steps_left(self) -> Int {
+  claim result >= 0
+
+  if @request is :commit | :abort(_) { 0 } else { max(@procedure.code.size - @next, 0) + 1 }
 }
 
 // Returns the call as a script would spell it.
@@ -57,6 +72,7 @@ pub fn start(call: Call) -> Machine {
 // Goes on to the next request. `answer` is the record's value after a get, and nil after a put.
 pub fn resume(take machine: Machine, answer: Value) -> Machine {
   require machine.request is :get(_) | :put(_, _)
+  claim result.steps_left() < (old machine).steps_left()
 
   if machine.request is :get(_) { machine.stack.push(answer) }
   machine.request = machine.run()
@@ -64,8 +80,15 @@ pub fn resume(take machine: Machine, answer: Value) -> Machine {
 }
 
 fn Machine.run(edit self) -> Request {
+  claim terminates
+  claim @procedure == old @procedure
+  claim if result is :get(_) | :put(_, _) { old @next < @next and old @next < @procedure.code.size }
+
   procedure = copy @procedure
   while procedure.code.get(@next) is some(instruction) {
+    invariant @procedure == procedure and @next >= old @next
+    decreases max(procedure.code.size - @next, 0)
+
     @next += 1
     request = @execute(instruction.operation) catch fault {
       return :abort("line {instruction.line}: {fault.reason}")

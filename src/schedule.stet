@@ -76,6 +76,11 @@ fn perform<L: Listener>(command: Command, edit engine: Engine, edit listener: L)
       if stepped is :cannot_run { report_idle(id, engine, edit listener) }
       while stepped is :accessed {
         invariant is_at_rest(engine, listener)
+        decreases (
+          engine.tries_left(),
+          engine.steps_left(),
+          if stepped is :accessed { 1 } else { 0 },
+        )
 
         stepped = step(edit engine, id, edit listener)
       }
@@ -97,11 +102,18 @@ fn finish<L: Listener>(edit engine: Engine, edit listener: L) fails L.Failure {
 
   loop {
     invariant is_at_rest(engine, listener)
+    decreases (engine.tries_left(), engine.steps_left())
 
     round = engine.runnable()
     if round.is_empty() { return }
-    for id in round {
+    spec before = engine
+    for done, id in round {
       invariant is_at_rest(engine, listener)
+      invariant if done == 0 {
+        identical(engine, before)
+      } else {
+        engine.is_nearer_end_than(before)
+      }
 
       _ = step(edit engine, id, edit listener)
     }
@@ -114,13 +126,17 @@ type Stepped = accessed | tried_to_end | cannot_run
 fn step<L: Listener>(edit engine: Engine, id: Id, edit listener: L) -> Stepped fails L.Failure {
   proved require is_at_rest(engine, listener)
   claim if succeeds { is_at_rest(engine, listener) }
+  claim if succeeds { (result is :cannot_run) == not (old engine).can_step(id) }
+  claim if succeeds and result is :cannot_run { identical(engine, old engine) }
+  claim if succeeds and result is not :cannot_run { engine.is_nearer_end_than(old engine) }
 
   spec first = engine
   event = engine.step(id) else return :cannot_run
   stepped: Stepped = if event.outcome is :accessed(_) { :accessed } else { :tried_to_end }
   listener.hear(:happened(event), proof_only(first), proof_only(engine))
   loop {
-    invariant listener.is_up_to_date(engine)
+    invariant listener.is_up_to_date(engine) and engine.is_nearer_end_than(first)
+    decreases (engine.tries_left(), engine.steps_left())
 
     spec before = engine
     woken = engine.wake() else return stepped
