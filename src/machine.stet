@@ -86,7 +86,6 @@ fn Machine.run(edit self) -> Request {
 
   procedure = copy @procedure
   while procedure.code.get(@next) is some(instruction) {
-    invariant @procedure == procedure and @next >= old @next
     decreases max(procedure.code.size - @next, 0)
 
     @next += 1

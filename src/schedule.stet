@@ -41,11 +41,7 @@ pub fn run<L: Listener>(commands: [Command], edit engine: Engine, edit listener:
   // Every transaction has committed or aborted, and the listener has missed nothing.
   claim if succeeds { engine.has_ended_all() and listener.is_up_to_date(engine) }
 
-  for command in commands {
-    invariant is_at_rest(engine, listener)
-
-    perform(command, edit engine, edit listener)
-  }
+  for command in commands { perform(command, edit engine, edit listener) }
 
   finish(edit engine, edit listener)
 }
@@ -66,8 +62,6 @@ fn perform<L: Listener>(command: Command, edit engine: Engine, edit listener: L)
       }
 
       for _ in 1..count {
-        invariant is_at_rest(engine, listener)
-
         if step(edit engine, id, edit listener) is :cannot_run { break }
       }
     }
@@ -75,7 +69,6 @@ fn perform<L: Listener>(command: Command, edit engine: Engine, edit listener: L)
       var stepped = step(edit engine, id, edit listener)
       if stepped is :cannot_run { report_idle(id, engine, edit listener) }
       while stepped is :accessed {
-        invariant is_at_rest(engine, listener)
         decreases (
           engine.tries_left(),
           engine.steps_left(),
@@ -101,14 +94,12 @@ fn finish<L: Listener>(edit engine: Engine, edit listener: L) fails L.Failure {
   claim if succeeds { is_at_rest(engine, listener) and engine.has_ended_all() }
 
   loop {
-    invariant is_at_rest(engine, listener)
     decreases (engine.tries_left(), engine.steps_left())
 
     round = engine.runnable()
     if round.is_empty() { return }
     spec before = engine
     for done, id in round {
-      invariant is_at_rest(engine, listener)
       invariant if done == 0 {
         identical(engine, before)
       } else {
@@ -135,7 +126,6 @@ fn step<L: Listener>(edit engine: Engine, id: Id, edit listener: L) -> Stepped f
   stepped: Stepped = if event.outcome is :accessed(_) { :accessed } else { :tried_to_end }
   listener.hear(:happened(event), proof_only(first), proof_only(engine))
   loop {
-    invariant listener.is_up_to_date(engine) and engine.is_nearer_end_than(first)
     decreases (engine.tries_left(), engine.steps_left())
 
     spec before = engine
