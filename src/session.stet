@@ -17,7 +17,6 @@ pub data Settings { turn_after: LossLimit, is_quiet: Bool }
 
 // Where a run's reports go. `found` is what the log had when the run began.
 type Session {
-  names: List<Text>,
   found: ProofOnly<Recovered>,
   log: Writer,
   lines: Transcript,
@@ -38,7 +37,6 @@ pub fn run(folder: Path, script: Script, settings: Settings) {
 
   var running = Engine.new(Store.new(recovered.values, recovered.last_commit), settings.turn_after)
   var session = Session {
-    names: script.names,
     found: proof_only(recovered),
     log,
     lines: Transcript.new(script.names, settings.is_quiet),
@@ -56,7 +54,7 @@ Session is Listener {
     if report is :happened(Event { id, outcome: :committed(win) }) {
       @log.add(Commit {
         number: win.number,
-        transaction: @names[id],
+        transaction: @lines.names[id],
         procedure: win.call.procedure.name,
         arguments: win.call.arguments,
         writes: win.writes,

@@ -3,7 +3,7 @@ import ./engine { Event, Id, Outcome }
 import ./schedule { Report }
 
 pub type Transcript {
-  names: List<Text>,
+  pub readonly names: List<Text>,
   is_quiet: Bool,
   pub readonly winners: Map<Size, Id> = Map(),  // By the numbers of their commits.
   pub readonly ended: Set<Id> = Set(),
