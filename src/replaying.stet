@@ -51,6 +51,7 @@ fn replay<E>(file: io.File, visit: fn(Commit) fails E) -> Size {
     }
   } except [visit]
 
+  proof maps_go_by_entries()
   if file.read_exact(0, signature.size) != signature.bytes { fail Damaged { offset: 0 } }
   var frames = framing.Reader.new(file, signature.size), last_commit = 0
   spec var done = 0
@@ -75,20 +76,36 @@ fn replay<E>(file: io.File, visit: fn(Commit) fails E) -> Size {
     }
 
     payload = frames.next(file) else return offset
-    batch = decode_batch(payload) else fail Damaged { offset }
-    prove every image: Image {
-      if image.is_in(file) and done < image.batches.size {
-        identical(batch, Batch { commits: image.batches[done] }.commits)
-      }
-    }
-
     spec first = last_commit
-    for i, commit in batch {
-      invariant last_commit == first + i and last_commit == pass_on.calls.size
+    var at = 0
+    while at < payload.size {
+      invariant last_commit >= first and last_commit == pass_on.calls.size
+      invariant every image: Image {
+        if image.is_in(file) and done < image.batches.size {
+          starts_at(image.batches[done], last_commit - first, at)
+        }
+      }
 
+      prove every image: Image {
+        if image.is_in(file) and done < image.batches.size {
+          is_spelled_at(image.batches[done], last_commit - first, payload, at)
+        }
+      } by {
+        commit_reads_back(image.batches[done], last_commit - first)
+      }
+
+      commit = bytes.try_decode_at<Commit>(payload, edit at) else fail Damaged { offset }
       if commit.number != last_commit + 1 { fail Damaged { offset } }
       last_commit = commit.number
       pass_on(commit, visit)
+    }
+
+    prove every image: Image {
+      if image.is_in(file) and done < image.batches.size {
+        last_commit == first + image.batches[done].size
+      }
+    } by {
+      prefix_payload(image.batches[done], last_commit - first)
     }
 
     spec done += 1
@@ -97,42 +114,3 @@ fn replay<E>(file: io.File, visit: fn(Commit) fails E) -> Size {
 
 // Claims can count this function's calls, as they can't a closure's.
 fn pass_on<E>(commit: Commit, visit: fn(Commit) fails E) { visit(commit) }
-
-spec data Batch { commits: List<Commit> }
-
-fn decode_batch(payload: [u8]) -> List<Commit>? {
-  claim every batch: Batch {
-    if payload == payload_of(batch.commits) {
-      result is some(commits) and identical(commits, batch.commits)
-    }
-  }
-
-  proof maps_go_by_entries()
-  var commits = List<Commit>(), at = 0
-  while at < payload.size {
-    invariant every batch: Batch {
-      if payload == payload_of(batch.commits) {
-        commits.size <= batch.commits.size
-          and identical(commits, batch.commits[..commits.size])
-          and at == payload_of(batch.commits[..commits.size]).size
-      }
-    }
-
-    prove every batch: Batch {
-      if payload == payload_of(batch.commits) {
-        commits.size < batch.commits.size
-          and at <= payload_of(batch.commits[..=commits.size]).size <= payload.size
-          and bytes.spells(
-            payload[at..payload_of(batch.commits[..=commits.size]).size],
-            batch.commits[commits.size],
-          )
-      }
-    } by {
-      if commits.size < batch.commits.size { prefix_payload(batch.commits, commits.size + 1) }
-    }
-
-    commits.push(try bytes.try_decode_at<Commit>(payload, edit at))
-  }
-
-  commits
-}

@@ -27,6 +27,17 @@ spec fn Image.is_next(self, done: Int, offset: Int, commits: Int) -> Bool {
     }
 }
 
+// In the batch's payload, the first `count` commits end at `at`.
+spec fn starts_at(batch: [Commit], count: Int, at: Int) -> Bool {
+  0 <= count <= batch.size and at == payload_of(batch[..count]).size
+}
+
+spec fn is_spelled_at(batch: [Commit], index: Int, payload: [u8], at: Int) -> Bool {
+  commit = batch.get(index) else return false
+  end = payload_of(batch[..=index]).size
+  payload.slice(at, end) is some(spelling) and bytes.spells(spelling, commit)
+}
+
 proof fn batch_reads_back(image: Image, index: Int) {
   require image.is_valid(), 0 <= index < image.batches.size
   claim framing.payload_at(image.contents, image.end_of(index)) == payload_of(image.batches[index])
@@ -60,4 +71,13 @@ proof fn prefix_payload(batch: [Commit], count: Int) {
   require 0 <= count <= batch.size
   claim payload_of(batch[..count]).is_prefix_of(payload_of(batch))
   claim if count < batch.size { payload_of(batch[..count]).size < payload_of(batch).size }
+}
+
+proof fn commit_reads_back(batch: [Commit], index: Int) {
+  require 0 <= index <= batch.size
+  claim if payload_of(batch[..index]).size < payload_of(batch).size {
+    is_spelled_at(batch, index, payload_of(batch), payload_of(batch[..index]).size)
+  }
+
+  if index < batch.size { prefix_payload(batch, index + 1) }
 }
