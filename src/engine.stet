@@ -116,6 +116,7 @@ pub spec fn is_begun(id: Id, call: Call, before: Engine, after: Engine) -> Bool 
   id == before.standings.size
     and identical(after.standings, before.standings + [Standing { call, losses: 0 }])
     and identical(after.store, before.store)
+    and after.turn_after == before.turn_after
     and after.places(id) == 1
     and every other: Id { other == id or after.places(other) == before.places(other) }
 }
@@ -128,6 +129,7 @@ pub spec fn accounts_for(id: Id, outcome: Outcome, before: Engine, after: Engine
     and (every other: Id { other == id or after.places(other) == before.places(other) })
     and is_noted(id, outcome, before.standings, after.standings)
     and is_applied(outcome, before.store, after.store)
+    and after.turn_after == before.turn_after
     and if outcome is :lost(loss) { before.has_stale_read(id, loss) } else { true }
 }
 
@@ -278,6 +280,7 @@ pub fn Engine.wake(edit self) -> Event? {
 
   claim if old @turn is not none { result is none and identical(self, old self) }
   claim if result is some(event) and event.outcome is :lost(loss) { loss.count <= @turn_after }
+  claim if result is some(event) and event.outcome is :began_turn { @protected() == event.id }
   claim if result is none { @is_settled() } else { @is_nearer_end_than(old self) }
 
   if @turn is not none { return none }
