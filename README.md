@@ -54,22 +54,43 @@ loosest to tightest, the operators are `or`, `and`, `not`, the comparisons `== !
 
 ## What's proved, and what's tested
 
-Proved of the engine in memory, for any procedures and any interleaving:
+Proved of transactions, for any procedures and any interleaving:
 - A transaction commits only if each record that it read still has the value and the version that it
   saw, and every write gives a record a version that it hasn't had in that run.
-- The records are exactly those that the committed calls leave if they're run one at a time, in commit
-  order, on the records that the run began with. Both sides of that share the interpreter, so what a
-  statement calculates is only tested.
 - A transaction on its protected turn never loses or waits, and keeps the turn until it commits or aborts.
-- A transaction loses only to a change in a record that it read, and the engine's answer names that record.
+- A transaction loses only to a change in a record that it read. The engine's answer names that record,
+  and the number of the last commit that wrote it.
+- A transaction that has begun stays open until it commits or aborts, and does that once. What it
+  commits is the call that it began with.
+- Every transaction ends, after no more losses than it takes to earn a turn, and a run succeeds only
+  once they all have. That's unless the run is stopped, as by a failing disk or a lack of memory. It
+  rests on a procedure's jumps all going forward, which is checked at run time, as it's compiled.
 
-Of the files, it's proved only that a batch's lines aren't printed until saving it has succeeded,
-which includes a sync. These are only tested:
-- That the log holds what the engine committed, and recovers it. The tests try kills, power cuts,
-  failing disks, damaged bytes and two commands at once, and kill the built program.
-- That every transaction ends, within its limit of losses. Random interleavings are checked against a
-  separate model for this and for the rules above.
-- The script language, and the words of the output.
+Proved of the log:
+- Whenever a run prints to standard output, it has written and synced each of its commits so far, and
+  nothing else but empty frames. No batch is written until all before it has been synced.
+- At those times, running the calls that it has logged one at a time, in commit order, on the records
+  that it began with, gives exactly the records that the log stores.
+- If a log begins with batches that were saved whole, recovery reads their commits back in order,
+  whatever follows them. It either fails, or has read them all and cuts off none. An intact log is never
+  called damaged, and gives no other commits. This supposes that the file doesn't change as it's read.
+- The records that recovery builds from some commits have the last value written to each key.
+
+Where the proofs stop:
+- The serial rule uses the same interpreter on both sides, so what a statement calculates is only
+  tested. So is reading a script, and that each of its commands is carried out.
+- They're about the bytes that are written and read, and not about what a crash does to a disk. That a
+  reported commit survives, that a torn batch is dropped whole, and that damage is refused are only
+  tested. The tests try kills, power cuts, one after the other, failing disks and damaged bytes, and
+  kill the built program.
+- `dump` and `log` are proved to take a lock before they read. That commands wait for each other is
+  only tested, by pausing one at each file operation.
+- The words of the output, the names of transactions in the log, the order of turns, and the last step
+  from recovery to a run's first records or to a listing are only tested. Random interleavings go through
+  the real command and its files, and a separate model checks the lines of the run, `log` and `dump`.
+
+One double fault isn't covered. If a sync fails and its bytes stay in the file, as when their run has
+been killed, a later run builds on them. A power cut can then lose them and leave the log damaged.
 
 A million transfers, 32 at a time, take about 3 seconds and 330 MB, and add 80 MB to the log. A million
 that are all open at once on two records take 8 seconds and 1.7 GB.
