@@ -67,8 +67,8 @@ Proved of transactions, for any procedures and any interleaving:
   rests on a procedure's jumps all going forward, which is checked at run time, as it's compiled.
 
 Proved of the log:
-- Whenever a run prints to standard output, it has written and synced each of its commits so far, and
-  nothing else but empty frames. No batch is written until all before it has been synced.
+- Whenever a run prints to standard output, each of its commits so far is in the log and synced, and
+  it has added no others. No batch is written until all before it has been synced.
 - At those times, running the calls that it has logged one at a time, in commit order, on the records
   that it began with, gives exactly the records that the log stores.
 - If a log begins with batches that were saved whole, recovery reads their commits back in order,
@@ -83,8 +83,8 @@ Where the proofs stop:
   reported commit survives, that a torn batch is dropped whole, and that damage is refused are only
   tested. The tests try kills, power cuts, one after the other, failing disks and damaged bytes, and
   kill the built program.
-- `dump` and `log` are proved to take a lock before they read. That commands wait for each other is
-  only tested, by pausing one at each file operation.
+- `dump` and `log` are proved to take a lock before they replay the log. That commands wait for each
+  other is only tested, by pausing one at each file operation.
 - The words of the output, the names of transactions in the log, the order of turns, and the last step
   from recovery to a run's first records or to a listing are only tested. Random interleavings go through
   the real command and its files, and a separate model checks the lines of the run, `log` and `dump`.
