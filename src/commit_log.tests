@@ -111,3 +111,18 @@ test "reading needs a sync unless the log is sealed" {
   Disk.syncs_before_failure = 0
   expect commits_in_log() fails io.Error { .. }
 }
+
+test "a run doesn't build on bytes that a failed sync left in the file" {
+  wide: Value = :text("w".repeat(5000))  // It reaches a new block of the disk.
+  save_batch([commit_of(1)], is_sealed: true)
+
+  // A run is killed between a write and its sync, and then a listing's sync fails.
+  unsynced = framing.encode(Fs.files[path].size, bytes.encode(commit_of(2, "killed", wide)))
+  io.open_to_write(path).add(unsynced)
+  Disk.failing_syncs = 1
+  expect commits_in_log() fails io.Error { .. }
+
+  save_batch([commit_of(3)], is_sealed: true)
+  Disk.restart(0)
+  expect commits_in_log() == [commit_of(1), commit_of(2, "killed", wide), commit_of(3)]
+}
