@@ -8,6 +8,8 @@
 - **Who is a rival during a protected turn?** We hold back every other commit that writes, whatever
   records it writes. A transaction that only reads, or that aborts, can't hurt the turn and isn't held.
 - **How often is "too often"?** Three losses, unless `--turn-after` says otherwise.
+- **May `log` and `dump` rewrite the store?** They never do, so they work on a full or read-only disk.
+  The price is rule 5's exception: once a sync has failed, only a copy of the log makes its bytes safe.
 
 ## Rules that must always hold
 1. A transaction commits only if nothing it read has changed since it read it.
@@ -15,7 +17,8 @@
 3. A transaction on its protected turn never loses to a conflict.
 4. Nobody starves: every transaction ends, after no more losses than it takes to earn a turn.
 5. A commit that was reported, by a run, `log` or `dump`, survives a kill or a power cut, and no commit
-   survives in part.
+   survives in part. One exception: after a failed sync, and until the next run, `log` and `dump` may
+   show a last batch that no run reported, and that a power cut takes back.
 6. Every retry names a record that the loser read and that someone else then changed.
 
 ## Other rules that a user would notice
@@ -40,6 +43,7 @@
   the last one that it printed. Transactions that were open are forgotten.
 - A run has the store to itself. Other runs, `dump` and `log` wait for it, and it waits for them.
 - `dump` and `log` first sync a log whose last run didn't finish, and exit with 3 if they can't.
-- A run removes a torn end from the log, with a warning. Damage before that is refused, and nothing is
+- A run first replaces such a log with a copy, and exits with 3 if there's no room for one.
+- A run removes a torn end from the log, with a warning. Damage before that is refused, and no byte is
   changed. A log that has lost its end, or damage to the last batch of a killed run, looks like a torn end.
 - The log is never shortened. Each command replays all of it, and the records have to fit in memory.

@@ -81,16 +81,13 @@ Where the proofs stop:
   tested. So is reading a script, and that each of its commands is carried out.
 - They're about the bytes that are written and read, and not about what a crash does to a disk. That a
   reported commit survives, that a torn batch is dropped whole, and that damage is refused are only
-  tested. The tests try kills, power cuts, one after the other, failing disks and damaged bytes, and
-  kill the built program.
+  tested. The tests try kills, power cuts and failing disks, alone and one after another, as well as
+  damaged bytes, and kill the built program. That a run's copy of a log has its bytes is only tested too.
 - `dump` and `log` are proved to take a lock before they replay the log. That commands wait for each
   other is only tested, by pausing one at each file operation.
 - The words of the output, the names of transactions in the log, the order of turns, and the last step
   from recovery to a run's first records or to a listing are only tested. Random interleavings go through
   the real command and its files, and a separate model checks the lines of the run, `log` and `dump`.
-
-One double fault isn't covered. If a sync fails and its bytes stay in the file, as when their run has
-been killed, a later run builds on them. A power cut can then lose them and leave the log damaged.
 
 A million transfers, 32 at a time, take about 3 seconds and 330 MB, and add 80 MB to the log. A million
 that are all open at once on two records take 8 seconds and 1.7 GB.

@@ -95,12 +95,17 @@ pub fn read<E>(folder: Path, visit: fn(Commit) fails E) {
     io.File.lock returned _ and io.File.unlock never called
   } except [visit]
 
-  file = io.open("{folder}/{file_name}")
+  path: Path = "{folder}/{file_name}"
+  file = io.open(path)
   file.lock(shared: true)
 
-  // A run that was killed may have left a batch unsynced, and a power cut mustn't take back what
-  // has been shown. A sealed log needs no sync, so it can be read from a disk that has none.
-  if not framing.ends_with_empty_frame(file) { file.sync() }
+  // A run that was killed may have left a batch or a copy's name unsynced, and a power cut mustn't
+  // take back what has been shown. A sealed log needs no sync, so a disk that has none will do.
+  if not framing.ends_with_empty_frame(file) {
+    file.sync()
+    io.sync_parent(path)
+  }
+
   _ = replay(file, visit)
 }
 
@@ -137,23 +142,52 @@ pub fn open(folder: Path, visit: fn(Commit)) -> Writer {
   claim if succeeds { io.Appender.sync returned _ and result.is_sound() }
   claim if succeeds { result.commits().is_empty() }
 
-  // It cuts off only what `replay` has found to be a torn end.
-  claim before io.Appender.cut_to(_, size) { last replay returned end and size == end }
+  // It doesn't rest on a sync of bytes that an earlier sync may have lost.
+  claim before replay(_, _) {
+    io.copy_file returned _ or framing.ends_with_empty_frame returned true
+  }
+
+  // It cuts off only what `replay` has found to be a torn end, or a seal that it then puts back.
+  claim before io.Appender.cut_to(_, size) {
+    last replay returned end
+      and (size == end
+        or (size == end - framing.header_size and framing.ends_with_empty_frame returned true))
+  }
+
+  claim if succeeds { last replay returned end and result.file.size == end }
 
   path: Path = "{folder}/{file_name}"
   io.make_folders(folder)
+  _opening = io.lock("{folder}/")  // No other run may come between the copy and its use.
   if not io.exists(path) {
     io.save_new(path, signature) catch io.Error { reason: :exists, .. } {}
   }
 
+  // A run that didn't finish may have left a batch whose sync has failed. That reads back, but no
+  // later sync saves it. Nor can it be cut off and added again, since it may have been reported.
   var file = io.open_appender(path)
+  is_sealed = framing.ends_with_empty_frame(file.file)
+  if not is_sealed {
+    io.copy_file(path, path)
+    file = io.open_appender(path)
+  }
+
   end = replay(file.file, visit)
   discarded_bytes = file.size - end
   file.cut_to(end)
-
-  // A run that was killed may have left a batch unsynced, and no frame may follow one like that.
   file.sync()
-  Writer { file, discarded_bytes }
+  if not is_sealed or discarded_bytes > 0 { return Writer { file, discarded_bytes } }
+
+  rewrite_seal(edit file)
+  Writer { file, discarded_bytes, saved: proof_only([[]]) }
+}
+
+// All that's before a seal was synced, but the seal's own sync may have failed.
+fn rewrite_seal(edit file: io.Appender) {
+  start = file.size - framing.header_size
+  file.cut_to(start)
+  file.add(framing.encode(start, []))
+  file.sync()
 }
 
 // Adds a commit to the batch that `save` will write.

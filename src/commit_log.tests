@@ -54,10 +54,10 @@ test "a torn batch is dropped whole, and the next one takes its place" {
 test "a killed run, another run and then a power cut leave a log that can be read" {
   wide: Value = :text("w".repeat(2000))  // It spans several sectors, which can be lost one by one.
   save_batch([commit_of(1)], is_sealed: true)
-  (killed_after, cut_after) = (each(0..8), each(0..8))
+  (killed_after, cut_after) = (each(0..12), each(0..16))
   Disk.snapshot_at = killed_after
   save_batch([commit_of(2, "killed", wide)])
-  if killed_after == 7 { expect not Disk.has_snapshot() }  // So no change was left out.
+  if killed_after == 11 { expect not Disk.has_snapshot() }  // So no change was left out.
 
   with Fs, Disk, FileInfo, FileControl = Disk.at_snapshot() {
     // This doesn't use `read`, whose own sync would do the next run's job.
@@ -68,7 +68,7 @@ test "a killed run, another run and then a power cut leave a log that can be rea
     var is_saved = true
     Disk.power_loss_after = cut_after
     save_batch(expected.last_items(1)) catch _ { is_saved = false }
-    if cut_after == 7 { expect is_saved }
+    if cut_after == 15 { expect is_saved }
     Disk.restart(each(0..12))
 
     kept = commits_in_log()
@@ -125,4 +125,27 @@ test "a run doesn't build on bytes that a failed sync left in the file" {
   save_batch([commit_of(3)], is_sealed: true)
   Disk.restart(0)
   expect commits_in_log() == [commit_of(1), commit_of(2, "killed", wide), commit_of(3)]
+}
+
+test "what's read from a killed run's copy of the log survives a power cut" {
+  save_batch([commit_of(1)], is_sealed: true)
+  io.open_to_write(path).add(framing.encode(Fs.files[path].size, bytes.encode(commit_of(2))))
+  killed_after = each(0..16)
+  Disk.snapshot_at = killed_after
+  _ = open("db", _ => {})
+  if killed_after == 15 { expect not Disk.has_snapshot() }  // So no change was left out.
+
+  with Fs, Disk, FileInfo, FileControl = Disk.at_snapshot() {
+    expect commits_in_log() == [commit_of(1), commit_of(2)]
+    Disk.restart(0)
+    expect commits_in_log() == [commit_of(1), commit_of(2)]
+  }
+}
+
+test "a log with no room for its copy can be read, and a run leaves it as it is" {
+  save_batch([commit_of(1, "wide", :text("w".repeat(20_000)))])
+  before = copy Fs.files[path]
+  Fs.free_bytes = 10_000
+  expect open("db", _ => {}) fails io.Error { reason: :full, .. }
+  expect Fs.files.keys() == [path] and Fs.files[path] == before and commits_in_log().size == 1
 }

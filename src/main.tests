@@ -5,6 +5,7 @@ import server/scenarios {
   CommandResult, check_all_or_nothing, check_concurrent, kill, power_loss, read_file_bytes,
   run_command, start_command, write_file,
 }
+import ./framing
 import ./jobs { Job, Jobs, crowd, script_of }
 import ./onlooker { Onlooker }
 
@@ -199,12 +200,12 @@ fn overlap(first: Str, operation: Int, second: Str) -> (Text, Text, Bool)? {
 
 test "a listing waits for a run that has the store" with scenarios {
   listing = each("log db", "dump db")
-  operation = each(1..=50)
+  operation = each(1..=90)
   with_tool(() => {
     _ = run_command("run db once")
     before = run_command(listing).stdout
     (_, shown, has_waited) = overlap("run db race", operation, listing) else return
-    expect operation < 50  // So no operation was left out.
+    expect operation < 90  // So no operation was left out.
     expect shown == if has_waited { run_command(listing).stdout } else { before }
   })
 }
@@ -218,6 +219,17 @@ test "a run waits for a listing that has the store" with scenarios {
     (shown, _, has_waited) = overlap(listing, operation, "run db race") else return
     expect operation < 30
     expect shown == if has_waited { before } else { run_command(listing).stdout }
+  })
+}
+
+test "two commands take turns on a log that has to be copied" with scenarios {
+  set_time_limit(120s)
+  other = each(Concurrent.run_race, :dump)
+  with_tool(() => {
+    _ = run_command("run db once")
+    log = read_file_bytes("db/commits.log") else panic("the run made a log")
+    write_file("db/commits.log", log[..log.size - framing.header_size])
+    check_concurrent("run db once", other.arguments, reads: ["log db"])
   })
 }
 
@@ -278,11 +290,11 @@ fn kill_at(operation: Int, command: Str) -> Bool {
 
 test "what log or dump has shown of a killed run survives a power cut" with scenarios {
   listing = each("log db", "dump db")
-  operation = each(1..=40)
+  operation = each(1..=90)
   with_tool(() => {
     _ = run_command("run db once")
     was_killed = kill_at(operation, "run db race")
-    if operation == 40 { expect not was_killed }  // So no operation was left out.
+    if operation == 90 { expect not was_killed }  // So no operation was left out.
 
     shown = run_command(listing)
     expect shown.exit_code == 0
