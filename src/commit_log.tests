@@ -1,3 +1,4 @@
+import crc
 import system { FakeDisk }
 
 with Fs, Disk, FileInfo, FileControl = FakeDisk.new()
@@ -148,4 +149,29 @@ test "a log with no room for its copy can be read, and a run leaves it as it is"
   Fs.free_bytes = 10_000
   expect open("db", _ => {}) fails io.Error { reason: :full, .. }
   expect Fs.files.keys() == [path] and Fs.files[path] == before and commits_in_log().size == 1
+}
+
+test "a zeroed last sector is damage, when the batch before it was sealed" {
+  save_batch([commit_of(1, "wide", :text("w".repeat(2000)))], is_sealed: true)
+  var log = copy Fs.files[path]
+  for at in log.size / 512 * 512..log.size { log[at] = 0 }
+  Fs.files[path] = log
+  expect commits_in_log() fails Damaged { offset: 10 }
+  expect open("db", _ => {}) fails Damaged { offset: 10 }
+  expect Fs.files[path] == log
+}
+
+test "a batch that a kill cut short is dropped, even if its values spell a header" {
+  // A number this large is stored as its 8 bytes, which leaves just the header's checksum to forge.
+  marker = 1 << 56
+  var commit = Commit { ..commit_of(1), arguments: [:number(marker), :number(marker)] }
+  payload = bytes.encode(commit)
+  at = payload.find_bytes(u64(marker).le_bytes()) else panic("it's among the arguments")
+  offset = u64(signature.size + framing.header_size + at)
+  checksum = crc.crc32c(crc.crc32c(0, offset.le_bytes()), payload[at..at + 12])
+  commit.arguments[1] = :number(marker + Int(checksum))
+
+  save_batch([commit])
+  Fs.files[path].truncate(Fs.files[path].size - 1)
+  expect commits_in_log().is_empty()
 }
