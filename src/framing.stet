@@ -44,6 +44,43 @@ pub proof fn frame_reads_back(contents: [u8], offset: Int, payload: [u8]) {
   claim payload_at(contents, offset) == payload
 }
 
+// Where the frame at this offset ends, if its header is there.
+pub spec fn declared_end(contents: [u8], offset: Int) -> Int? {
+  header = try contents.slice(offset, offset + header_size)
+  size = try Size.of(try header.le64(0))
+  checksum = crc.crc32c_of(crc.crc32c_of(0, u64.wrap(offset).le_bytes()), header[..12])
+  if header.le32(12) != checksum { return none }
+  offset + header_size + size
+}
+
+// The file ends before the frame at this offset does, as when a kill has stopped its write.
+pub spec fn is_cut_short(contents: [u8], offset: Int) -> Bool {
+  opaque
+
+  claim if result { payload_at(contents, offset) is none }
+  claim if offset == contents.size { result }
+
+  contents.size < (declared_end(contents, offset) else offset + header_size)
+}
+
+// The file goes on past the frame at this offset, so that frame had been synced.
+pub spec fn is_followed(contents: [u8], offset: Int) -> Bool {
+  declared_end(contents, offset) is some(end) and end < contents.size
+}
+
+// Those two mean what they say of any frame that was written, whatever its payload spells.
+pub proof fn header_gives_extent(contents: [u8], offset: Size, payload: [u8], kept: Size) {
+  require payload.size <= Size.max_items(), kept <= header_size + payload.size
+  require appears_at(contents, frame_of(offset, payload)[..kept], offset)
+  claim if contents.size == offset + kept and kept < header_size + payload.size {
+    is_cut_short(contents, offset)
+  }
+
+  claim if kept >= header_size and contents.size > offset + header_size + payload.size {
+    is_followed(contents, offset)
+  }
+}
+
 // Returns the bytes of a frame that will be written at this offset.
 pub fn encode(offset: Size, payload: [u8]) -> List<u8> {
   claim result == frame_of(offset, payload)
@@ -91,6 +128,14 @@ pub fn Reader.next(edit self, file: io.File) -> List<u8>? {
       } else {
         true
       }
+    }
+  }
+
+  // A write that was cut short is never called damage, nor a frame that was synced a torn end.
+  claim every contents: List<u8> {
+    if io.holds(file.name, contents) and @file_size == contents.size {
+      (if is_cut_short(contents, old @offset) { never fails Damaged(_) } else { true })
+        and if succeeds and is_followed(contents, old @offset) { result is not none } else { true }
     }
   }
 

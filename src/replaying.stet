@@ -16,10 +16,11 @@ spec fn Image.is_valid(self) -> Bool {
     and appears_at(@contents, frames_of(signature.size, @batches), signature.size)
 }
 
-// It has the signature, nothing after the batches, and no gap in the commits' numbers.
+// It has the signature, and no gap in the commits' numbers. After the batches it has nothing, or
+// the start of a frame that a kill cut short.
 spec fn Image.is_intact(self) -> Bool {
   appears_at(@contents, signature.bytes, 0)
-    and @contents.size == @end_of(@batches.size)
+    and framing.is_cut_short(@contents, @end_of(@batches.size))
     and every i, commit in commits_in(@batches) { commit.number == i + 1 }
 }
 
@@ -51,12 +52,21 @@ fn replay<E>(file: io.File, visit: fn(Commit) fails E) -> Size {
     }
   } except [visit]
 
+  // What it takes for a torn end is never a frame that the file goes on past.
+  claim every contents: List<u8> {
+    if succeeds and io.holds(file.name, contents) { not framing.is_followed(contents, result) }
+  } except [visit]
+
   proof maps_go_by_entries()
   if file.read_exact(0, signature.size) != signature.bytes { fail Damaged { offset: 0 } }
   var frames = framing.Reader.new(file, signature.size), last_commit = 0
   spec var done = 0
   loop {
     invariant done >= 0 and last_commit == pass_on.calls.size
+    invariant every contents: List<u8> {
+      if io.holds(file.name, contents) { frames.file_size == contents.size }
+    }
+
     invariant every image: Image {
       if image.is_in(file) {
         frames.file_size == image.contents.size
