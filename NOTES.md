@@ -45,5 +45,6 @@
 - `dump` and `log` first sync a log whose last run didn't finish, and exit with 3 if they can't.
 - A run first replaces such a log with a copy, and exits with 3 if there's no room for one.
 - A run removes a torn end from the log, with a warning. Damage before that is refused, and no byte is
-  changed. A log that has lost its end, or damage to the last batch of a killed run, looks like a torn end.
+  changed. Three kinds of damage look like a torn end: a log that has lost its end, damage to the last
+  batch of a killed run, and damage to a batch's header along with every header after it.
 - The log is never shortened. Each command replays all of it, and the records have to fit in memory.

@@ -72,8 +72,10 @@ Proved of the log:
 - At those times, running the calls that it has logged one at a time, in commit order, on the records
   that it began with, gives exactly the records that the log stores.
 - If a log begins with batches that were saved whole, recovery reads their commits back in order,
-  whatever follows them. It either fails, or has read them all and cuts off none. An intact log is never
-  called damaged, and gives no other commits. This supposes that the file doesn't change as it's read.
+  whatever follows them. It either fails, or has read them all and cuts off none. A log that's intact, or
+  whose last write was only cut short, is never called damaged, and gives no other commits. A batch with
+  a good header and anything after it is never taken for a torn end. All of this supposes that the file
+  doesn't change as it's read.
 - The records that recovery builds from some commits have the last value written to each key.
 
 Where the proofs stop:

@@ -1,5 +1,5 @@
 // Checksummed frames in a file that only grows. Each frame is synced before the next is written, so
-// a crash can tear only the last one. A bad frame with another after it is therefore damage.
+// a crash can tear only the last one. A bad frame with anything after it is therefore damage.
 //
 // A header has the payload's size in 8 bytes, the payload's checksum in 4, and its own in 4.
 import crc
@@ -119,54 +119,44 @@ pub fn Reader.next(edit self, file: io.File) -> List<u8>? {
     @offset == old @offset + if result is some(payload) { header_size + payload.size } else { 0 }
   }
 
+  // A write that was cut short is never called damage, nor a frame that was synced a torn end.
   claim every contents: List<u8> {
     if io.holds(file.name, contents) and @file_size == contents.size {
       if succeeds {
         result == payload_at(contents, old @offset)
+          and (result is not none or not is_followed(contents, old @offset))
       } else if fails Damaged(_) {
-        payload_at(contents, old @offset) is none and old @offset < contents.size
+        payload_at(contents, old @offset) is none and not is_cut_short(contents, old @offset)
       } else {
         true
       }
     }
   }
 
-  // A write that was cut short is never called damage, nor a frame that was synced a torn end.
-  claim every contents: List<u8> {
-    if io.holds(file.name, contents) and @file_size == contents.size {
-      (if is_cut_short(contents, old @offset) { never fails Damaged(_) } else { true })
-        and if succeeds and is_followed(contents, old @offset) { result is not none } else { true }
-    }
+  header = decode_header(@offset, try file.read_exact(@offset, header_size)) else {
+    // Nothing says where this frame ends, so the next one could be anywhere.
+    if has_header_after(file, @offset, @file_size) { fail Damaged { offset: @offset } }
+    return none
   }
 
-  if read_payload(file, @offset, @file_size) is some(payload) {
-    @offset += header_size + payload.size
-    return payload
+  end = @offset + header_size + header.payload_size
+  if end > @file_size { return none }
+  payload =
+    file.read_exact(@offset + header_size, header.payload_size) else fail file.error(:changed)
+
+  if crc.crc32c(0, payload) != header.checksum {
+    if end < @file_size { fail Damaged { offset: @offset } }
+    return none
   }
 
-  if has_header_after(file, @offset, @file_size) { fail Damaged { offset: @offset } }
-  none
+  @offset = end
+  payload
 }
 
 // If this is true, every payload in the file has been synced.
 pub fn ends_with_empty_frame(file: io.File) -> Bool {
   offset = Size.of(file.size() - header_size) else return false
   file.read_exact(offset, header_size) == encode(offset, [])
-}
-
-fn read_payload(file: io.File, offset: Size, size: Size) -> List<u8>? {
-  claim never uses files except [files.read]
-  claim every contents: List<u8> {
-    if succeeds and io.holds(file.name, contents) and size == contents.size {
-      result == payload_at(contents, offset)
-    }
-  }
-
-  header = try decode_header(offset, try file.read_exact(offset, header_size))
-  if header.payload_size > size - offset - header_size { return none }
-  payload = try file.read_exact(offset + header_size, header.payload_size)
-  if crc.crc32c(0, payload) != header.checksum { return none }
-  payload
 }
 
 fn has_header_after(file: io.File, offset: Size, size: Size) -> Bool {
