@@ -60,6 +60,7 @@ Proved of transactions, for any procedures and any interleaving:
 - A transaction on its protected turn never loses or waits, and keeps the turn until it commits or aborts.
 - A transaction loses only to a change in a record that it read. The engine's answer names that record,
   and the number of the last commit that wrote it.
+- A transaction aborts only if its call, run alone after the commits so far, aborts with that reason.
 - A transaction that has begun stays open until it commits or aborts, and does that once. What it
   commits is the call that it began with.
 - Every transaction ends, after no more losses than it takes to earn a turn, and a run succeeds only

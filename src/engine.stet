@@ -1,6 +1,7 @@
 // Runs transactions a step at a time, in whatever order its caller chooses.
 import ./attempts { Access, Attempt }
 import ./machine { Call }
+import ./serial
 import ./store { Record, Store }
 import ./values { Value }
 
@@ -235,6 +236,11 @@ pub fn Engine.step(edit self, id: Id) -> Event? {
 
   claim if result is some(event) and event.outcome is :lost(loss) { loss.count <= @turn_after }
 
+  // The engine never gives up on a transaction. Only its own procedure can abort it.
+  claim if result is some(event) and event.outcome is :aborted(reason) {
+    @standings.get(id) is some(standing) and @store.would_abort(standing.call, reason)
+  }
+
   outcome = if @protected() == id { @step_protected() } else { try @step_unprotected(id) }
   Event { id, outcome }
 }
@@ -251,6 +257,10 @@ fn Engine.step_unprotected(edit self, id: Id) -> Outcome? {
     accounts_for(id, outcome, old self, self) and @is_nearer_end_than(old self)
   } else {
     identical(self, old self)
+  }
+
+  claim if result is some(:aborted(reason)) {
+    @standings.get(id) is some(standing) and @store.would_abort(standing.call, reason)
   }
 
   edit stepping = try @running.get(id)
@@ -278,6 +288,7 @@ pub fn Engine.wake(edit self) -> Event? {
     identical(self, old self)
   }
 
+  claim if result is some(event) { event.outcome is not :aborted(_) }
   claim if old @turn is not none { result is none and identical(self, old self) }
   claim if result is some(event) and event.outcome is :lost(loss) { loss.count <= @turn_after }
   claim if result is some(event) and event.outcome is :began_turn { @protected() == event.id }
@@ -323,6 +334,7 @@ fn Engine.conclude(edit self, take transaction: Transaction) -> Outcome {
     is_cause(loss, (old transaction).attempt, @store) and loss.count == (old transaction).losses + 1
   }
 
+  claim if result is :aborted(reason) { @store.would_abort((old transaction).attempt.call, reason) }
   claim is_applied(result, old @store, @store)
 
   Transaction { id, attempt, losses } = take transaction
@@ -336,7 +348,12 @@ fn Engine.conclude(edit self, take transaction: Transaction) -> Outcome {
     return :lost(Loss { changed_by: @store.get(key).version, key, count, earns_turn })
   }
 
-  if attempt.request() is :abort(reason) { return :aborted(reason) }
+  if attempt.request() is :abort(reason) {
+    spec records = serial.run_in_order(@store.committed, @store.initial) else @store.initial
+    prove attempts.agrees(attempt.reads, records)
+    return :aborted(reason)
+  }
+
   @store.commit(attempt)
   :committed(Win { number: @store.last_commit, call: attempt.call, writes: attempt.writes })
 }

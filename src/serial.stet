@@ -5,7 +5,7 @@ import ./values { Value }
 
 pub spec data Progress { machine: Machine, records: SpecMap<Text, Value> }
 
-// A call, and the number of reads and writes that it made before it asked to commit.
+// A call, and the number of reads and writes that it made before it asked to commit or abort.
 pub spec data Completed { call: Call, steps: Int }
 
 pub spec fn value_in(records: SpecMap<Text, Value>, key: Text) -> Value {
@@ -43,4 +43,13 @@ pub spec fn run_in_order(
   before = try run_in_order(calls[..calls.size - 1], initial)
   after = try run_alone(last.call, before, last.steps)
   if after.machine.request is :commit { after.records } else { none }
+}
+
+// True if the call, running alone on these records, comes to an abort with this reason.
+pub spec fn aborts_alone(call: Call, records: SpecMap<Text, Value>, reason: Text) -> Bool {
+  any run: Completed {
+    run.call == call
+      and run_alone(run.call, records, run.steps) is some(alone)
+      and alone.machine.request == :abort(reason)
+  }
 }

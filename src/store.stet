@@ -1,6 +1,7 @@
 // The committed records, in memory.
 import ./attempts { Attempt }
-import ./serial { Completed, run_in_order, value_in }
+import ./machine { Call }
+import ./serial { Completed, aborts_alone, run_in_order, value_in }
 import ./values { Value }
 
 // `version` is the number of the last commit that wrote the record since the store was opened, or
@@ -31,6 +32,11 @@ pub fn Store.new(values: Map<Text, Value>, last_commit: Size) -> Store {
 }
 
 pub fn Store.get(self, key: Str) -> Record { @records.get(key) else Record {} }
+
+// True if the call would abort with this reason, were it run alone after the commits so far.
+pub spec fn Store.would_abort(self, call: Call, reason: Text) -> Bool {
+  run_in_order(@committed, @initial) is some(records) and aborts_alone(call, records, reason)
+}
 
 // This is the only way to change a record.
 pub fn Store.commit(edit self, attempt: Attempt) {
