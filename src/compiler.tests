@@ -37,6 +37,7 @@ test value_of {
   "x < 7 or x > 7"          => "false"
   "true or false and false" => "true"
   "not x == 7 or x != 7"    => "false"
+  "not not x == 7"          => "true"
   "false and 1 / 0 == 0"    => "false"
   "true and 1"              => "abort line 1: a condition must be true or false, not 1"
   "y"                       => "y hasn't been set"
