@@ -81,7 +81,8 @@ Proved of the log:
 
 Where the proofs stop:
 - The serial rule uses the same interpreter on both sides, so what a statement calculates is only
-  tested. So is reading a script, and that each of its commands is carried out.
+  tested. So is reading a script, and that each of its commands is carried out. Random expressions are
+  compared with a separate model.
 - They're about the bytes that are written and read, and not about what a crash does to a disk. That a
   reported commit survives, that a torn batch is dropped whole, and that damage is refused are only
   tested. The tests try kills, power cuts and failing disks, alone and one after another, as well as

@@ -122,14 +122,15 @@ fn Compiler.logic(edit self, edit input: Scanner, logic: Logic) {
 
 fn Compiler.negation(edit self, edit input: Scanner) {
   start = tokens.next_offset(edit input)
-  is_negated = tokens.eat_keyword(edit input, "not")
+  var negations = 0
+  while tokens.eat_keyword(edit input, "not") { negations += 1 }
   @chain(edit input, 0)
   if eat_operator(edit input, comparisons) is some(comparison) {
     @chain(edit input, 0)
     @emit(:apply(comparison), start)
   }
 
-  if is_negated { @emit(:invert, start) }
+  for _ in 0..negations { @emit(:invert, start) }
 }
 
 fn Compiler.chain(edit self, edit input: Scanner, level: Size) {
