@@ -349,6 +349,7 @@ fn Engine.conclude(edit self, take transaction: Transaction) -> Outcome {
   }
 
   if attempt.request() is :abort(reason) {
+    // It has been validated, so it read what it would have read alone.
     spec records = serial.run_in_order(@store.committed, @store.initial) else @store.initial
     prove attempts.agrees(attempt.reads, records)
     return :aborted(reason)
