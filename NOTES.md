@@ -10,6 +10,14 @@
 - **How often is "too often"?** Three losses, unless `--turn-after` says otherwise.
 - **May `log` and `dump` rewrite the store?** They never do, so they work on a full or read-only disk.
   The price is rule 5's exception: once a sync has failed, only a copy of the log makes its bytes safe.
+- **Must all damage to the log's end be noticed?** SPEC.md asks only that the log survive a kill. Three
+  kinds of damage look like a torn end: a log that has lost its end, damage to the last batch of a killed
+  run, and damage to a batch's header along with every header after it, as a zeroed last sector can be.
+  `log` and `dump` then silently leave out reported commits, and the next run removes them. The other way
+  round, a log is refused if a power cut loses the header of a batch whose values were chosen to spell
+  one. Keeping the synced length in a second file would settle them all, for one more sync in each batch.
+- **Should a text have a largest size?** It has none, so a few dozen lines of `x = x ++ x` ask for more
+  memory than there is. A limit would abort just that transaction, but also refuse larger honest values.
 
 ## Rules that must always hold
 1. A transaction commits only if nothing it read has changed since it read it.
@@ -20,6 +28,7 @@
    survives in part. One exception: after a failed sync, and until the next run, `log` and `dump` may
    show a last batch that no run reported, and that a power cut takes back.
 6. Every retry names a record that the loser read and that someone else then changed.
+7. A transaction aborts only if its call, run alone after the commits so far, aborts with that reason.
 
 ## Other rules that a user would notice
 - Any committed write is a change, even of the same value, or one that's later undone. So is creating a
@@ -43,8 +52,8 @@
   the last one that it printed. Transactions that were open are forgotten.
 - A run has the store to itself. Other runs, `dump` and `log` wait for it, and it waits for them.
 - `dump` and `log` first sync a log whose last run didn't finish, and exit with 3 if they can't.
-- A run first replaces such a log with a copy, and exits with 3 if there's no room for one.
+- A run first replaces such a log with a copy, and exits with 3 if there's no room for one, or if
+  commits.log is a symbolic link. The store's folder may be a link.
 - A run removes a torn end from the log, with a warning. Damage before that is refused, and no byte is
-  changed. Three kinds of damage look like a torn end: a log that has lost its end, damage to the last
-  batch of a killed run, and damage to a batch's header along with every header after it.
+  changed.
 - The log is never shortened. Each command replays all of it, and the records have to fit in memory.
