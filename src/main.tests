@@ -57,6 +57,53 @@ test "a bad script or option changes nothing" with scenarios {
   })
 }
 
+// Lines 2 to 21 each double x, which takes one byte to 1,048,576.
+fn grow() -> Text {
+  "proc grow(x, tail) \{\n{"x = x ++ x\n".repeat(20)}write(\"big\", x ++ tail)\n}\n"
+}
+
+test "a text that's too long aborts only its own transaction" with scenarios {
+  script = grow() + """
+    begin fits grow("a", "")  begin over grow("a", 7)  begin wide grow("é", "")
+    commit over  commit wide  commit fits
+    """
+  with_tool(() => {
+    expect run_command("run db - -q", input: script) == CommandResult {
+      stdout: """
+        over aborts: line 22: the text is too long
+        wide aborts: line 21: the text is too long
+        fits commits as #1
+        done: 1 commit, 2 aborts, 0 retries, 0 protected turns
+
+        """,
+    }
+  })
+}
+
+test "a text that's too long because of a stale read is a loss, not an abort" with scenarios {
+  script = grow() + """
+    proc mark() \{ write("big", read("big") ++ "!") }
+    proc trim() \{ write("big", "a") }
+    begin g grow("a", "")  commit g
+    begin first mark()  commit first
+    begin m mark()  step m
+    begin t trim()  commit t
+    """
+  with_tool(() => {
+    expect run_command("run db - -q", input: script) == CommandResult {
+      stdout: """
+        g commits as #1
+        first aborts: line 24: the text is too long
+        t commits as #2
+        m retries: "big" was changed by t in #2 (loss 1)
+        m commits as #3
+        done: 3 commits, 1 abort, 1 retry, 0 protected turns
+
+        """,
+    }
+  })
+}
+
 test "a torn end is removed with a warning, and a damaged log is refused" with scenarios {
   with_tool(() => {
     _ = run_command("run db once")
