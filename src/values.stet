@@ -32,6 +32,14 @@ pub fn Value.literal(self) -> Text {
 }
 
 pub fn Operator.apply(self, left: Value, right: Value) -> Value {
+  // No calculation makes a text of over 1,048,576 bytes, and two texts that fit are always joined.
+  claim if succeeds and result is :text(text) { text.size <= 1_048_576 }
+  claim if self is :join and left is :text(a) and right is :text(b) {
+    if a.size + b.size <= 1_048_576 {
+      succeeds and result is :text(text) and text.bytes == a.bytes + b.bytes
+    }
+  }
+
   match self {
     :equal => :truth(left == right)
     :unequal => :truth(left != right)
