@@ -16,8 +16,6 @@
   `log` and `dump` then silently leave out reported commits, and the next run removes them. The other way
   round, a log is refused if a power cut loses the header of a batch whose values were chosen to spell
   one. Keeping the synced length in a second file would settle them all, for one more sync in each batch.
-- **Should a text have a largest size?** It has none, so a few dozen lines of `x = x ++ x` ask for more
-  memory than there is. A limit would abort just that transaction, but also refuse larger honest values.
 
 ## Rules that must always hold
 1. A transaction commits only if nothing it read has changed since it read it.
@@ -29,6 +27,7 @@
    show a last batch that no run reported, and that a power cut takes back.
 6. Every retry names a record that the loser read and that someone else then changed.
 7. A transaction aborts only if its call, run alone after the commits so far, aborts with that reason.
+8. A text that's too long aborts only its own transaction.
 
 ## Other rules that a user would notice
 - Any committed write is a change, even of the same value, or one that's later undone. So is creating a

@@ -52,6 +52,9 @@ a missing record reads as. The statements are `x = VALUE`, `write(KEY, VALUE)`, 
 loosest to tightest, the operators are `or`, `and`, `not`, the comparisons `== != < <= > >=`, `++`
 (which joins texts and numbers), `+ -`, `* / %`, `??` (the first that isn't nil), and a leading `-`.
 
+A `++` whose result would have more than 1,048,576 bytes of UTF-8 aborts its transaction, with the reason
+`line N: the text is too long`. A longer literal or stored text can still be read, compared and written.
+
 ## What's proved, and what's tested
 
 Proved of transactions, for any procedures and any interleaving:
@@ -61,6 +64,7 @@ Proved of transactions, for any procedures and any interleaving:
 - A transaction loses only to a change in a record that it read. The engine's answer names that record,
   and the number of the last commit that wrote it.
 - A transaction aborts only if its call, run alone after the commits so far, aborts with that reason.
+- No operator makes a text of more than 1,048,576 bytes, and `++` joins any two texts that fit.
 - A transaction that has begun stays open until it commits or aborts, and does that once. What it
   commits is the call that it began with.
 - Every transaction ends, after no more losses than it takes to earn a turn, and a run succeeds only

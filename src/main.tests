@@ -104,6 +104,20 @@ test "a text that's too long because of a stale read is a loss, not an abort" wi
   })
 }
 
+test "a longer literal can still be written, read and compared" with scenarios {
+  long = "w".repeat(1_048_577)
+  script = """
+    proc keep(text) \{ write("long", text)  write("same", read("long") == text) }
+    proc join() \{ x = read("long") ++ "" }
+    begin k keep("{long}")  commit k  begin j join()
+    """
+  with_tool(() => {
+    run = run_command("run db - -q", input: script)
+    expect run.stdout.starts_with("k commits as #1\nj aborts: line 2: the text is too long\n")
+    expect run_command("dump db").stdout == "\"long\" = \"{long}\"\n\"same\" = true\n"
+  })
+}
+
 test "a torn end is removed with a warning, and a damaged log is refused" with scenarios {
   with_tool(() => {
     _ = run_command("run db once")

@@ -1,5 +1,7 @@
 // The values that records hold, and the operators that procedures calculate with.
 
+const max_joined_bytes = 1 << 20
+
 // A record that doesn't exist reads as nil, and writing nil removes a record.
 pub type Value = nil | truth(Bool) | number(Int) | text(Text)
 
@@ -43,7 +45,7 @@ pub fn Operator.apply(self, left: Value, right: Value) -> Value {
   match self {
     :equal => :truth(left == right)
     :unequal => :truth(left != right)
-    :join => :text(joinable(left) + joinable(right))
+    :join => :text(joined(joinable(left), joinable(right)))
     :less => :truth(@on_numbers(left, right, (a, b) => a < b))
     :at_most => :truth(@on_numbers(left, right, (a, b) => a <= b))
     :greater => :truth(@on_numbers(left, right, (a, b) => a > b))
@@ -71,6 +73,11 @@ fn divisor(number: Int) -> Int {
 
   if number == 0 { fail Fault { reason: "division by zero" } }
   number
+}
+
+fn joined(take left: Text, right: Str) -> Text {
+  if left.size + right.size > max_joined_bytes { fail Fault { reason: "the text is too long" } }
+  left + right
 }
 
 fn joinable(value: Value) -> Text {
