@@ -57,6 +57,32 @@ test "a bad script or option changes nothing" with scenarios {
   })
 }
 
+test "one byte-order mark is skipped, and columns count from after it" with scenarios {
+  mark: List<u8> = [0xef, 0xbb, 0xbf]
+  script = "proc bump() \{ write(\"n\", read(\"n\") ?? 0 + 1) }\nbegin a bump()\n"
+  with_tool(() => {
+    expect run_command("run db -", input: concat([mark, script])) == CommandResult {
+      stdout: """
+        a begins bump()
+        a reads "n" = nil
+        a writes "n" = 1
+        a commits as #1
+        done: 1 commit, 0 aborts, 0 retries, 0 protected turns
+
+        """,
+    }
+
+    expect run_command("run db -", input: concat([mark, "step u"]))
+      == refusal(1, "line 1, column 6: u hasn't begun")
+    expect run_command("run db -", input: concat([mark, "# é", [0xff]]))
+      == refusal(1, "line 1, column 4: this isn't UTF-8")
+    expect run_command("run db -", input: concat([mark, mark, script]))
+      == refusal(1, "line 1, column 1: expected proc, begin, step, commit or finish")
+    expect run_command("run db -", input: concat([" ", mark, script]))
+      == refusal(1, "line 1, column 2: expected proc, begin, step, commit or finish")
+  })
+}
+
 // Lines 2 to 21 each double x, which takes one byte to 1,048,576.
 fn grow() -> Text {
   "proc grow(x, tail) \{\n{"x = x ++ x\n".repeat(20)}write(\"big\", x ++ tail)\n}\n"
