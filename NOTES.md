@@ -46,6 +46,7 @@
   that they arrived, before the next turn starts.
 - A command for a transaction that's waiting or has ended says so, and does nothing.
 - A transaction that only reads gets a commit number and a place in the log. An abort gets neither.
+- One byte-order mark at the very start of a script is skipped, and columns count from after it.
 - A script is checked whole before it runs, so one with a mistake changes nothing.
 - A run that's stopped, even by a closed output pipe, keeps a prefix of its commits. That may go past
   the last one that it printed. Transactions that were open are forgotten.

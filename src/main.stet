@@ -10,6 +10,8 @@ import ./output { OutputLost }
 import ./scripts
 import ./session
 
+const byte_order_mark: [u8; 3] = [0xef, 0xbb, 0xbf]
+
 // A durable record store, whose transactions run without locks and retry when they lose.
 type Command =
   | run(store: cli.File, script: cli.FileOrDash, RunOptions)  // run a script on a store
@@ -28,7 +30,8 @@ data UnreadableScript { cause: io.Error }
 
 // The whole script is checked before the store is opened, so a mistake in it changes nothing.
 fn read_script(file: cli.FileOrDash) -> scripts.Script {
-  bytes = io.reader_or_stdin(file.path()).read_all() catch cause { fail UnreadableScript { cause } }
+  saved = io.reader_or_stdin(file.path()).read_all() catch cause { fail UnreadableScript { cause } }
+  bytes = saved.strip_prefix(byte_order_mark) else saved[..]
   text = bytes.utf8() else {
     valid = bytes[..bytes.find_invalid_utf8() else panic("it isn't UTF-8")].utf8_lossy()
     fail scan.new(valid).error_at(valid.size, "this isn't UTF-8")
