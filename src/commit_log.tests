@@ -1,5 +1,5 @@
-import crc
 import system { FakeDisk }
+import ./helpers { spelling_header }
 
 with Fs, Disk, FileInfo, FileControl = FakeDisk.new()
 
@@ -161,17 +161,27 @@ test "a zeroed last sector is damage, when the batch before it was sealed" {
   expect Fs.files[path] == log
 }
 
-test "a batch that a kill cut short is dropped, even if its values spell a header" {
-  // A number this large is stored as its 8 bytes, which leaves just the header's checksum to forge.
-  marker = 1 << 56
-  var commit = Commit { ..commit_of(1), arguments: [:number(marker), :number(marker)] }
-  payload = bytes.encode(commit)
-  at = payload.find_bytes(u64(marker).le_bytes()) else panic("it's among the arguments")
-  offset = u64(signature.size + framing.header_size + at)
-  checksum = crc.crc32c(crc.crc32c(0, offset.le_bytes()), payload[at..at + 12])
-  commit.arguments[1] = :number(marker + Int(checksum))
+test "a changed byte in the last batch of a run that didn't finish is damage" {
+  save_batch([commit_of(1)])
+  Fs.files[path][30] ^= 1
+  expect commits_in_log() fails Damaged { offset: 10 }
 
-  save_batch([commit])
-  Fs.files[path].truncate(Fs.files[path].size - 1)
+  Fs.free_bytes = 0  // So it isn't copied either.
+  expect open("db", _ => {}) fails Damaged { offset: 10 }
+}
+
+test "a batch that a kill cut short is dropped, even if its values spell a header" {
+  save_batch([])
+  frame =
+    framing.encode(signature.size, bytes.encode(spelling_header(commit_of(1), signature.size)))
+  Fs.files[path].extend(frame[..frame.size - 1])
   expect commits_in_log().is_empty()
+}
+
+test "so is one that a power cut left without its own header" {
+  save_batch([])
+  payload = bytes.encode(spelling_header(commit_of(1), signature.size))
+  Fs.files[path].append(List.filled(framing.header_size, u8(0)) + payload)
+  expect commits_in_log().is_empty()
+  expect open("db", _ => {}).discarded_bytes == framing.header_size + payload.size
 }

@@ -1,6 +1,10 @@
+import bytes
+import crc
 import scan
+import ./commit_log { Commit }
 import ./compiler
 import ./engine { Engine }
+import ./framing
 import ./machine { Call }
 import ./schedule { Listener, Report }
 import ./scripts { Command }
@@ -29,4 +33,17 @@ pub fn reports_of(commands: [Command], edit running: Engine) -> List<Report> {
   var recording = Recording {}
   schedule.run(commands, edit running, edit recording)
   recording.reports
+}
+
+// Gives the commit arguments that spell a frame's header, if its own frame is at `start`.
+pub fn spelling_header(take commit: Commit, start: Size) -> Commit {
+  // A number this large is stored as its 8 bytes, which leaves just the header's checksum to forge.
+  marker = 1 << 56
+  commit.arguments = [:number(marker), :number(marker)]
+  payload = bytes.encode(commit)
+  at = payload.find_bytes(u64(marker).le_bytes()) else panic("it's among the arguments")
+  offset = u64(start + framing.header_size + at)
+  checksum = crc.crc32c(crc.crc32c(0, offset.le_bytes()), payload[at..at + 12])
+  commit.arguments[1] = :number(marker + Int(checksum))
+  commit
 }

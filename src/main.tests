@@ -2,8 +2,8 @@
 import codec
 import sim
 import server/scenarios {
-  CommandResult, check_all_or_nothing, check_concurrent, kill, power_loss, read_file_bytes,
-  run_command, start_command, write_file,
+  CommandResult, check_all_or_nothing, check_concurrent, kill, main_host, power_loss,
+  read_file_bytes, remove_file, run_command, start_command, write_file,
 }
 import ./framing
 import ./jobs { Job, Jobs, crowd, script_of }
@@ -159,6 +159,46 @@ test "a torn end is removed with a warning, and a damaged log is refused" with s
     for command in ["run db once", "dump db", "log db"] {
       expect run_command(command) == refusal(3, "the store's log is damaged at byte 10")
     }
+  })
+}
+
+fn log_bytes() -> List<u8> {
+  read_file_bytes("db/commits.log") else panic("a run made a log")
+}
+
+fn expect_damaged(offset: Int) {
+  before = main_host().edit_disk(disk => copy disk.files)
+  for command in ["dump db", "run db once", "log db"] {
+    expect run_command(command) == refusal(3, "the store's log is damaged at byte {offset}")
+    expect main_host().edit_disk(disk => copy disk.files) == before
+  }
+}
+
+test "a log whose last 7 runs were zeroed is refused, and the first 8 can be saved" with scenarios {
+  with_tool(() => {
+    for _ in 0..8 { _ = run_command("run db once") }
+    kept = log_bytes()
+    for _ in 0..7 { _ = run_command("run db once") }
+    write_file("db/commits.log", kept + List.filled(log_bytes().size - kept.size, u8(0)))
+    expect_damaged(kept.size)
+
+    write_file("rescued/commits.log", log_bytes()[..kept.size])
+    expect run_command("dump rescued") == CommandResult { stdout: "\"n\" = 8\n" }
+  })
+}
+
+test "a run protects a lone log, which is then refused if it's cut or gone" with scenarios {
+  with_tool(() => {
+    write_file("db/commits.log", "occ log 1\nabc")
+    expect run_command("run db once -q") == CommandResult {
+      stdout: "t commits as #1\ndone: 1 commit, 0 aborts, 0 retries, 0 protected turns\n",
+      stderr: "occ: removed 3 bytes of an unfinished write from the log\n",
+    }
+
+    write_file("db/commits.log", "occ log 1\n")
+    expect_damaged(10)
+    remove_file("db/commits.log")
+    expect_damaged(0)
   })
 }
 
