@@ -1,10 +1,11 @@
 // The file that keeps a store: every commit, in order. After a signature it has a frame for each
-// batch of commits that were synced together.
+// batch of commits that were synced together. Once a batch is synced, the store's mark covers it.
 part replaying, replaying_proofs
 
 import bytes { Bytes }
 import io
 import ./framing { Damaged }
+import ./marks { Mark, MarkFile }
 import ./values { Value }
 
 const file_name = "commits.log"
@@ -48,6 +49,12 @@ pub spec fn commits_in(batches: [List<Commit>]) -> [Commit] {
   commits_in(batches[..batches.size - 1]) + last
 }
 
+// The bytes that a mark of these batches covers.
+pub spec fn payloads_of(batches: [List<Commit>]) -> [u8] {
+  last = batches.last() else return []
+  payloads_of(batches[..batches.size - 1]) + payload_of(last)
+}
+
 // What a log of these commits stores under a key: the last value that one of them wrote there.
 pub spec fn stored_value(commits: [Commit], key: Text) -> Value {
   last = commits.last() else return :nil
@@ -88,14 +95,26 @@ fn overwrite(edit values: Map<Text, Value>, writes: Map<Text, Value>) {
   }
 }
 
+// A log is made before its mark, so a mark with no log is damage.
+fn check_not_lost(folder: Path) {
+  if marks.exists(folder) and not io.exists("{folder}/{file_name}") { fail Damaged { offset: 0 } }
+}
+
 // Passes on each commit, without changing the store. It waits for any run to end.
 pub fn read<E>(folder: Path, visit: fn(Commit) fails E) {
-  claim before replay(_, _) {
+  claim before replay(_, mark, _) { last marks.read returned found and found == mark } except [
+    visit,
+  ]
+  claim before replay(_, _, _) {
     // So no run can add to the log, or cut it, while it's being read.
     io.File.lock returned _ and io.File.unlock never called
   } except [visit]
 
   path: Path = "{folder}/{file_name}"
+
+  // A run that's opening the store may replace the log, and the old one would fall behind the mark.
+  _opening = io.lock("{folder}/", shared: true) catch e { fail io.error(path, e.reason) }
+  check_not_lost(folder)
   file = io.open(path)
   file.lock(shared: true)
 
@@ -106,12 +125,14 @@ pub fn read<E>(folder: Path, visit: fn(Commit) fails E) {
     io.sync_parent(path)
   }
 
-  _ = replay(file, visit)
+  _ = replay(file, marks.read(folder), visit)
 }
 
 // The log, open for adding. Other runs and readers wait until it's dropped.
 pub program_only unique type Writer {
   file: io.Appender,
+  mark_file: MarkFile,
+  first_mark: ProofOnly<Mark>,
   pub readonly unsaved: List<u8> = [],
   pub readonly discarded_bytes: Size,  // The size of the torn end that was cut off.
   pub readonly saved: ProofOnly<List<List<Commit>>> = proof_only([]),  // By this writer.
@@ -119,10 +140,12 @@ pub program_only unique type Writer {
 }
   claim @unsaved == payload_of(@batch)
 
-// The file has gained just the saved batches, and has been synced. It's true unless a call fails.
+// The file has gained just the saved batches and has been synced, and the mark covers them. It's
+// true unless a call fails.
 pub spec fn Writer.is_sound(self) -> Bool {
   @file.added == frames_of(@file.size - @file.added.size, @saved)
     and @file.synced_size == @file.size
+    and @mark_file.mark.follows(@first_mark, payloads_of(@saved))
 }
 
 // Every commit that has been added, in order.
@@ -143,43 +166,59 @@ pub fn open(folder: Path, visit: fn(Commit)) -> Writer {
   claim if succeeds { result.commits().is_empty() }
 
   // It doesn't rest on a sync of bytes that an earlier sync may have lost.
-  claim before replay(_, _) {
+  claim before replay(_, _, _) {
     io.copy_file returned _ or framing.ends_with_empty_frame returned true
   }
 
   // It cuts off only what `replay` has found to be a torn end, or a seal that it then puts back.
   claim before io.Appender.cut_to(_, size) {
     last replay returned end
-      and (size == end
-        or (size == end - framing.header_size and framing.ends_with_empty_frame returned true))
+      and (size == end.offset
+        or (size == end.offset - framing.header_size
+          and framing.ends_with_empty_frame returned true))
   }
 
-  claim if succeeds { last replay returned end and result.file.size == end }
+  claim if succeeds { last replay returned end and result.file.size == end.offset }
+
+  // It holds the log to the store's mark, and leaves a mark that covers all that it found.
+  claim before replay(_, mark, _) { last marks.read returned found and found == mark }
+  claim if succeeds {
+    last replay returned end and result.mark_file.mark == end.mark
+  }
 
   path: Path = "{folder}/{file_name}"
   io.make_folders(folder)
   _opening = io.lock("{folder}/")  // No other run may come between the copy and its use.
+  check_not_lost(folder)
   if not io.exists(path) {
     io.save_new(path, signature) catch io.Error { reason: :exists, .. } {}
   }
 
+  var file = io.open_appender(path)
+  mark = marks.read(folder)
+
   // A run that didn't finish may have left a batch whose sync has failed. That reads back, but no
   // later sync saves it. Nor can it be cut off and added again, since it may have been reported.
-  var file = io.open_appender(path)
   is_sealed = framing.ends_with_empty_frame(file.file)
   if not is_sealed {
+    check_frames(file.file, mark)  // A damaged log is left alone.
     io.copy_file(path, path)
     file = io.open_appender(path)
   }
 
-  end = replay(file.file, visit)
-  discarded_bytes = file.size - end
-  file.cut_to(end)
+  end = replay(file.file, mark, visit)
+  discarded_bytes = file.size - end.offset
+  file.cut_to(end.offset)
   file.sync()
-  if not is_sealed or discarded_bytes > 0 { return Writer { file, discarded_bytes } }
+
+  mark_file = marks.create(folder, end.mark)
+  first_mark: ProofOnly<Mark> = proof_only(end.mark)
+  if not is_sealed or discarded_bytes > 0 {
+    return Writer { file, mark_file, first_mark, discarded_bytes }
+  }
 
   rewrite_seal(edit file)
-  Writer { file, discarded_bytes, saved: proof_only([[]]) }
+  Writer { file, mark_file, first_mark, discarded_bytes, saved: proof_only([[]]) }
 }
 
 // All that's before a seal was synced, but the seal's own sync may have failed.
@@ -208,7 +247,7 @@ pub fn Writer.save(edit self) {
   if not @unsaved.is_empty() { @write_batch() }
 }
 
-// Saves the last batch, and adds an empty frame, so that damage to it can't pass for a torn write.
+// Saves the last batch, and adds an empty frame, which shows that all before it has been synced.
 pub fn Writer.seal(edit self) {
   proved require @is_sound()
   claim if succeeds { @has_saved((old self).commits()) }
@@ -224,8 +263,16 @@ fn Writer.write_batch(edit self) {
     @has_saved((old self).commits()) and io.Appender.sync returned _
   }
 
+  // The mark never gets ahead of the log, or a crash could leave a store that's refused.
+  claim before MarkFile.advance(_, _) {
+    after io.Appender.add(_, _) returned _ { io.Appender.sync returned _ }
+  }
+
+  claim before MarkFile.advance(_, _) { io.Appender.add returned _ }
+
   @file.add(framing.encode(@file.size, @unsaved))
   @file.sync()
+  if not @unsaved.is_empty() { @mark_file.advance(@unsaved) }
   @unsaved.clear()
   (@saved, @batch) = (proof_only(@saved + [@batch]), proof_only([]))
 }

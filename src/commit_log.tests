@@ -41,10 +41,10 @@ test "recovery keeps the last write of each record, and drops those that were re
 
 test "a torn batch is dropped whole, and the next one takes its place" {
   save_batch([commit_of(1)])
-  whole = Fs.files[path].size
-  save_batch([commit_of(2), commit_of(3)])
-  Fs.files[path].truncate(Fs.files[path].size - 1)
-  torn = Fs.files[path].size - whole
+  payload = bytes.encode(commit_of(2)) + bytes.encode(commit_of(3))
+  frame = framing.encode(Fs.files[path].size, payload)
+  torn = frame.size - 1
+  Fs.files[path].extend(frame[..torn])
   expect commits_in_log() == [commit_of(1)]
   expect open("db", _ => {}).discarded_bytes == torn
 
@@ -55,21 +55,21 @@ test "a torn batch is dropped whole, and the next one takes its place" {
 test "a killed run, another run and then a power cut leave a log that can be read" {
   wide: Value = :text("w".repeat(2000))  // It spans several sectors, which can be lost one by one.
   save_batch([commit_of(1)], is_sealed: true)
-  (killed_after, cut_after) = (each(0..12), each(0..16))
+  (killed_after, cut_after) = (each(0..20), each(0..24))
   Disk.snapshot_at = killed_after
   save_batch([commit_of(2, "killed", wide)])
-  if killed_after == 11 { expect not Disk.has_snapshot() }  // So no change was left out.
+  if killed_after == 19 { expect not Disk.has_snapshot() }  // So no change was left out.
 
   with Fs, Disk, FileInfo, FileControl = Disk.at_snapshot() {
     // This doesn't use `read`, whose own sync would do the next run's job.
     var expected = List<Commit>()
-    _ = replay(io.open(path), commit => expected.push(commit))
+    _ = replay(io.open(path), marks.read("db"), commit => expected.push(commit))
     expected.push(commit_of(expected.size + 1, "next", wide))
 
     var is_saved = true
     Disk.power_loss_after = cut_after
     save_batch(expected.last_items(1)) catch _ { is_saved = false }
-    if cut_after == 15 { expect is_saved }
+    if cut_after == 23 { expect is_saved }
     Disk.restart(each(0..12))
 
     kept = commits_in_log()
@@ -131,10 +131,10 @@ test "a run doesn't build on bytes that a failed sync left in the file" {
 test "what's read from a killed run's copy of the log survives a power cut" {
   save_batch([commit_of(1)], is_sealed: true)
   io.open_to_write(path).add(framing.encode(Fs.files[path].size, bytes.encode(commit_of(2))))
-  killed_after = each(0..16)
+  killed_after = each(0..20)
   Disk.snapshot_at = killed_after
   _ = open("db", _ => {})
-  if killed_after == 15 { expect not Disk.has_snapshot() }  // So no change was left out.
+  if killed_after == 19 { expect not Disk.has_snapshot() }  // So no change was left out.
 
   with Fs, Disk, FileInfo, FileControl = Disk.at_snapshot() {
     expect commits_in_log() == [commit_of(1), commit_of(2)]
@@ -145,10 +145,10 @@ test "what's read from a killed run's copy of the log survives a power cut" {
 
 test "a log with no room for its copy can be read, and a run leaves it as it is" {
   save_batch([commit_of(1, "wide", :text("w".repeat(20_000)))])
-  before = copy Fs.files[path]
+  before = copy Fs.files
   Fs.free_bytes = 10_000
   expect open("db", _ => {}) fails io.Error { reason: :full, .. }
-  expect Fs.files.keys() == [path] and Fs.files[path] == before and commits_in_log().size == 1
+  expect Fs.files == before and commits_in_log().size == 1
 }
 
 test "a zeroed last sector is damage, when the batch before it was sealed" {

@@ -5,6 +5,7 @@ import system { FakeDisk }
 import ./commit_log { Commit }
 import ./framing { Damaged }
 import ./helpers { spelling_header }
+import ./marks { DamagedMark }
 
 const path = "db/commits.log"
 const signature = "occ log 1\n"
@@ -214,8 +215,8 @@ fn check_damage(origin: Origin, steps: [Step], file: Size, damage: Damage) {
         }
 
         expect has_all(found, history.reported)
-      } catch Damaged(_) {
-        expect Fs.files == before
+      } catch e {
+        expect e is Damaged(_) | DamagedMark(_) and Fs.files == before
       }
     }
   }

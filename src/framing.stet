@@ -1,9 +1,11 @@
 // Checksummed frames in a file that only grows. Each frame is synced before the next is written, so
-// a crash can tear only the last one. A bad frame with anything after it is therefore damage.
+// a crash can tear only the last one. A bad frame with anything after it is therefore damage, and
+// so is one that's bad or missing though the file's mark covers it.
 //
 // A header has the payload's size in 8 bytes, the payload's checksum in 4, and its own in 4.
 import crc
 import io
+import ./marks { Mark }
 
 pub const header_size = 16
 const search_window = 1 << 16
@@ -105,37 +107,79 @@ fn decode_header(offset: Size, bytes: [u8]) -> Header? {
 }
 
 // Reads a file's frames in order. `offset` is where the last one that it returned ends.
-pub type Reader { pub readonly offset: Size, pub readonly file_size: Size }
-
-pub fn Reader.new(file: io.File, start: Size) -> Reader {
-  Reader { offset: start, file_size: file.size() }
+pub type Reader {
+  pub readonly offset: Size,
+  pub readonly file_size: Size,
+  pub readonly mark: Mark?,              // What the file has to have, if that's known.
+  pub readonly reached: Mark = Mark {},  // The mark of the payloads so far.
 }
+
+pub fn Reader.new(file: io.File, start: Size, mark: Mark?) -> Reader {
+  Reader { offset: start, file_size: file.size(), mark }
+}
+
+// The payloads so far begin with all that the mark covers, or there's no mark.
+pub fn Reader.has_met_mark(self) -> Bool { @reached.size >= (@mark?.size else 0) }
 
 // Returns the next payload. If there's none, what's left is a write that a crash cut short.
 pub fn Reader.next(edit self, file: io.File) -> List<u8>? {
   claim never uses files except [files.read]
-  claim @file_size == old @file_size
+  claim @file_size == old @file_size and @mark == old @mark
   claim if succeeds {
-    @offset == old @offset + if result is some(payload) { header_size + payload.size } else { 0 }
+    if result is some(payload) {
+      @offset == old @offset + header_size + payload.size
+        and @reached.follows(old @reached, payload)
+    } else {
+      @offset == old @offset and @reached == old @reached
+    }
   }
 
-  // A write that was cut short is never called damage, nor a frame that was synced a torn end.
+  // It never ends short of the mark, and only gets past it by payloads that have just that mark.
+  claim if succeeds and result is none { @has_met_mark() }
+  claim if succeeds and @has_met_mark() and not (old self).has_met_mark() { @mark == @reached }
+
+  // Past the mark, a write that was cut short is never called damage. Nor is a whole frame, unless
+  // it disagrees with the mark. A frame that was synced is never called a torn end.
   claim every contents: List<u8> {
     if io.holds(file.name, contents) and @file_size == contents.size {
       if succeeds {
         result == payload_at(contents, old @offset)
           and (result is not none or not is_followed(contents, old @offset))
       } else if fails Damaged(_) {
-        payload_at(contents, old @offset) is none and not is_cut_short(contents, old @offset)
+        if payload_at(contents, old @offset) is some(payload) {
+          not (old self).has_met_mark()
+            and @mark is some(mark)
+            and mark.size <= (old @reached).size + payload.size
+            and not mark.follows(old @reached, payload)
+        } else {
+          not (is_cut_short(contents, old @offset) and (old self).has_met_mark())
+        }
       } else {
         true
       }
     }
   }
 
+  (offset, is_marked) = (@offset, not @has_met_mark())
+  payload = @whole_payload(file) else {
+    if is_marked { fail Damaged { offset } }
+    return none
+  }
+
+  @offset += header_size + payload.size
+  @reached = @reached.extended(payload)
+  if is_marked and @has_met_mark() and @mark != @reached { fail Damaged { offset } }
+  payload
+}
+
+// Reads the frame at the offset. Returns none if it's bad or missing, and may be the file's last.
+fn Reader.whole_payload(self, file: io.File) -> List<u8>? {
   header = decode_header(@offset, try file.read_exact(@offset, header_size)) else {
-    // Nothing says where this frame ends, so the next one could be anywhere.
-    if has_header_after(file, @offset, @file_size) { fail Damaged { offset: @offset } }
+    // With no mark, only a later frame can show that this one was synced. It could be anywhere.
+    if @mark is none and has_header_after(file, @offset, @file_size) {
+      fail Damaged { offset: @offset }
+    }
+
     return none
   }
 
@@ -149,7 +193,6 @@ pub fn Reader.next(edit self, file: io.File) -> List<u8>? {
     return none
   }
 
-  @offset = end
   payload
 }
 

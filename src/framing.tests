@@ -11,7 +11,7 @@ fn framed(payloads: [Text]) -> List<u8> {
 fn read_back(bytes: [u8]) -> (List<Text>, Int) {
   Fs.files["frames"] = copy bytes
   file = io.open("frames")
-  var frames = Reader.new(file, 0), payloads = List<Text>()
+  var frames = Reader.new(file, 0, none), payloads = List<Text>()
   while frames.next(file) is some(payload) { payloads.push(payload.utf8_lossy()) }
   (payloads, frames.offset)
 }

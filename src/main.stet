@@ -6,6 +6,7 @@ import system
 import ./engine { LossLimit }
 import ./framing { Damaged }
 import ./listings
+import ./marks { DamagedMark }
 import ./output { OutputLost }
 import ./scripts
 import ./session
@@ -63,6 +64,7 @@ fn main() -> u8 {
       UnreadableScript(e) => report(2, "can't read the script: {e.cause}")
       io.Error(e) => report(3, "can't use the store: {e}")
       Damaged(e) => report(3, "the store's log is damaged at byte {e.offset}")
+      DamagedMark(_) => report(3, "the store's {marks.file_name} is damaged")
       OutputLost(e) => report(4, "the output is incomplete: {e.cause}")
     }
   }

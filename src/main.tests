@@ -202,6 +202,20 @@ test "a run protects a lone log, which is then refused if it's cut or gone" with
   })
 }
 
+test "a store whose mark is damaged is refused, and opens without it" with scenarios {
+  with_tool(() => {
+    _ = run_command("run db once")
+    write_file("db/commits.mark", "")
+    for command in ["run db once", "dump db", "log db"] {
+      expect run_command(command) == refusal(3, "the store's commits.mark is damaged")
+    }
+
+    remove_file("db/commits.mark")
+    expect run_command("dump db") == CommandResult { stdout: "\"n\" = 1\n" }
+    expect read_file_bytes("db/commits.mark") is none
+  })
+}
+
 test "a reader that goes away ends the run with 4" with scenarios {
   with_tool(() => {
     process = start_command("run db once")
@@ -263,6 +277,16 @@ test "a log that the first version wrote can still be read" with scenarios {
       """
     expect run_command("run db once -q").stdout.starts_with("t commits as #5\n")
     expect run_command("dump db").stdout == "\"f\" = true\n\"n\" = 1\n\"t\" = \"é\"\n"
+  })
+}
+
+test "a run with no commits protects all those of an old store" with scenarios {
+  with_tool(() => {
+    log = codec.from_hex(first_format.replace("\n", "")) else panic("it's hex")
+    write_file("db/commits.log", log)
+    expect run_command("run db -", input: "").exit_code == 0
+    write_file("db/commits.log", log[..log.size - framing.header_size - 1])
+    expect_damaged(120)
   })
 }
 
@@ -357,6 +381,21 @@ test "two commands take turns on a log that has to be copied" with scenarios {
     log = read_file_bytes("db/commits.log") else panic("the run made a log")
     write_file("db/commits.log", log[..log.size - framing.header_size])
     check_concurrent("run db once", other.arguments, reads: ["log db"])
+  })
+}
+
+test "a listing doesn't hold a log that a run has replaced to that run's mark" with scenarios {
+  with_tool(() => {
+    _ = run_command("run db once")
+    write_file("db/commits.log", concat([log_bytes(), "torn"]))
+    check_concurrent("dump db", "run db once", reads: ["log db"])
+  })
+}
+
+test "nor does it take a store that's being created for one that has lost its log" with scenarios {
+  with_tool(() => {
+    write_file("db/other", "")
+    check_concurrent("dump db", "run db once", reads: ["log db"])
   })
 }
 

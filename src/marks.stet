@@ -17,8 +17,15 @@ pub data Mark { size: Size = 0, checksum: u32 = 0 }
 // Neither slot can be read, which no crash can cause.
 pub data DamagedMark {}
 
+// This mark covers what the earlier one does, and then just these bytes.
+pub spec fn Mark.follows(self, earlier: Mark, payloads: [u8]) -> Bool {
+  @size == earlier.size + payloads.size and @checksum == crc.crc32_of(earlier.checksum, payloads)
+}
+
 // Returns the mark of a log that has one more frame.
 pub fn Mark.extended(self, payload: [u8]) -> Mark {
+  claim result.follows(self, payload)
+
   Mark { size: @size + payload.size, checksum: crc.crc32(@checksum, payload) }
 }
 
@@ -68,7 +75,7 @@ pub fn create(folder: Path, mark: Mark) -> MarkFile {
 // Makes the mark cover one more payload, whose frame has to have been synced.
 pub fn MarkFile.advance(edit self, payload: [u8]) {
   claim if succeeds {
-    @mark == (old @mark).extended(payload) and io.File.sync returned _
+    @mark.follows(old @mark, payload) and io.File.sync returned _
   }
 
   mark = @mark.extended(payload)

@@ -24,8 +24,22 @@ spec fn Image.is_intact(self) -> Bool {
     and every i, commit in commits_in(@batches) { commit.number == i + 1 }
 }
 
-// Passes on each commit, and returns where the last whole batch ends.
-fn replay<E>(file: io.File, visit: fn(Commit) fails E) -> Size {
+// Where a log's last whole batch ends, and the mark that covers all of its batches.
+data End { offset: Size, mark: Mark }
+
+fn frames_in(file: io.File, mark: Mark?) -> framing.Reader {
+  if file.read_exact(0, signature.size) != signature.bytes { fail Damaged { offset: 0 } }
+  framing.Reader.new(file, signature.size, mark)
+}
+
+// Fails if a frame is damaged. It's much quicker than `replay`.
+fn check_frames(file: io.File, mark: Mark?) {
+  var frames = frames_in(file, mark)
+  while frames.next(file) is not none {}
+}
+
+// Passes on each commit.
+fn replay<E>(file: io.File, mark: Mark?, visit: fn(Commit) fails E) -> End {
   claim never uses files except [files.read, visit]
 
   // Whatever follows the batches that were saved whole, it passes on their commits first and in
@@ -41,7 +55,7 @@ fn replay<E>(file: io.File, visit: fn(Commit) fails E) -> Size {
   claim every image: Image {
     if succeeds and image.is_in(file) {
       pass_on.calls.size >= commits_in(image.batches).size
-        and result >= image.end_of(image.batches.size)
+        and result.offset >= image.end_of(image.batches.size)
     }
   } except [visit]
 
@@ -54,12 +68,13 @@ fn replay<E>(file: io.File, visit: fn(Commit) fails E) -> Size {
 
   // What it takes for a torn end is never a frame that the file goes on past.
   claim every contents: List<u8> {
-    if succeeds and io.holds(file.name, contents) { not framing.is_followed(contents, result) }
+    if succeeds and io.holds(file.name, contents) {
+      not framing.is_followed(contents, result.offset)
+    }
   } except [visit]
 
   proof maps_go_by_entries()
-  if file.read_exact(0, signature.size) != signature.bytes { fail Damaged { offset: 0 } }
-  var frames = framing.Reader.new(file, signature.size), last_commit = 0
+  var frames = frames_in(file, mark), last_commit = 0
   spec var done = 0
   loop {
     invariant done >= 0 and last_commit == pass_on.calls.size
@@ -85,7 +100,7 @@ fn replay<E>(file: io.File, visit: fn(Commit) fails E) -> Size {
       batch_is_next(image, done)
     }
 
-    payload = frames.next(file) else return offset
+    payload = frames.next(file) else return End { offset, mark: frames.reached }
     spec first = last_commit
     var at = 0
     while at < payload.size {
