@@ -3,6 +3,7 @@
 part replaying, replaying_proofs
 
 import bytes { Bytes }
+import crc
 import io
 import ./framing { Damaged }
 import ./marks { Mark, MarkFile }
@@ -273,6 +274,7 @@ fn Writer.write_batch(edit self) {
   @file.add(framing.encode(@file.size, @unsaved))
   @file.sync()
   if not @unsaved.is_empty() { @mark_file.advance(@unsaved) }
+  proof crc.crc32_of_concatenation(@first_mark.checksum, payloads_of(@saved), @unsaved)
   @unsaved.clear()
   (@saved, @batch) = (proof_only(@saved + [@batch]), proof_only([]))
 }

@@ -147,10 +147,7 @@ pub fn Reader.next(edit self, file: io.File) -> List<u8>? {
           and (result is not none or not is_followed(contents, old @offset))
       } else if fails Damaged(_) {
         if payload_at(contents, old @offset) is some(payload) {
-          not (old self).has_met_mark()
-            and @mark is some(mark)
-            and mark.size <= (old @reached).size + payload.size
-            and not mark.follows(old @reached, payload)
+          @mark is some(mark) and mark.rules_out(old @reached, payload)
         } else {
           not (is_cut_short(contents, old @offset) and (old self).has_met_mark())
         }

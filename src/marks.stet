@@ -22,6 +22,11 @@ pub spec fn Mark.follows(self, earlier: Mark, payloads: [u8]) -> Bool {
   @size == earlier.size + payloads.size and @checksum == crc.crc32_of(earlier.checksum, payloads)
 }
 
+// A payload that comes after the earlier mark gets as far as this one, but doesn't match it.
+pub spec fn Mark.rules_out(self, earlier: Mark, payload: [u8]) -> Bool {
+  earlier.size < @size <= earlier.size + payload.size and not @follows(earlier, payload)
+}
+
 // Returns the mark of a log that has one more frame.
 pub fn Mark.extended(self, payload: [u8]) -> Mark {
   claim result.follows(self, payload)

@@ -2,7 +2,8 @@
 part of commit_log
 
 // A log file's bytes, which begin with some batches as a Writer saved them. Anything may follow.
-spec data Image { contents: List<u8>, batches: List<List<Commit>> }
+// The store's mark was last moved on after the first `marked` batches.
+spec data Image { contents: List<u8>, batches: List<List<Commit>>, marked: Int }
 
 // Where the first `count` batches end.
 spec fn Image.end_of(self, count: Int) -> Int {
@@ -24,6 +25,23 @@ spec fn Image.is_intact(self) -> Bool {
     and every i, commit in commits_in(@batches) { commit.number == i + 1 }
 }
 
+// What comes after the batches isn't a whole frame.
+spec fn Image.has_no_more(self) -> Bool {
+  framing.payload_at(@contents, @end_of(@batches.size)) is none
+}
+
+// The payloads of the first `count` batches.
+spec fn Image.payloads_before(self, count: Int) -> [u8] { payloads_of(@batches.first_items(count)) }
+
+spec fn Image.has_mark_at(self, count: Int, mark: Mark) -> Bool {
+  0 <= count <= @batches.size and mark.follows(Mark {}, @payloads_before(count))
+}
+
+// The store has this log's own mark, or none.
+spec fn Image.goes_with(self, mark: Mark?) -> Bool {
+  if mark is some(saved) { @has_mark_at(@marked, saved) } else { true }
+}
+
 // Where a log's last whole batch ends, and the mark that covers all of its batches.
 data End { offset: Size, mark: Mark }
 
@@ -34,8 +52,43 @@ fn frames_in(file: io.File, mark: Mark?) -> framing.Reader {
 
 // Fails if a frame is damaged. It's much quicker than `replay`.
 fn check_frames(file: io.File, mark: Mark?) {
+  claim never uses files except [files.read]
+  claim every image: Image {
+    if image.is_in(file) and image.is_intact() and image.goes_with(mark) { never fails Damaged(_) }
+  }
+
   var frames = frames_in(file, mark)
-  while frames.next(file) is not none {}
+  spec var done = 0
+  loop {
+    invariant done >= 0 and frames.mark == mark
+    invariant every image: Image {
+      if image.is_in(file) and image.is_intact() {
+        frames.file_size == image.contents.size
+          and frames.offset == image.end_of(done)
+          and image.has_mark_at(done, frames.reached)
+      }
+    }
+
+    prove every image: Image {
+      if image.is_valid() and image.has_mark_at(done, frames.reached) {
+        image.leads_to_mark(done, frames.reached, mark)
+      }
+    } by {
+      mark_is_ahead(image, done, frames.reached, mark)
+    }
+
+    prove every image: Image {
+      if image.is_valid() and done < image.batches.size {
+        image.is_next(done, image.end_of(done), image.commits_before(done))
+      }
+    } by {
+      batch_reads_back(image, done)
+      batch_is_next(image, done)
+    }
+
+    if frames.next(file) is none { return }
+    spec done += 1
+  }
 }
 
 // Passes on each commit.
@@ -62,7 +115,16 @@ fn replay<E>(file: io.File, mark: Mark?, visit: fn(Commit) fails E) -> End {
   // An intact log is never called damaged, and gives nothing more.
   claim every image: Image {
     if image.is_in(file) and image.is_intact() {
-      not fails Damaged(_) and pass_on.calls.size <= commits_in(image.batches).size
+      (not image.goes_with(mark) or not fails Damaged(_))
+        and pass_on.calls.size <= commits_in(image.batches).size
+    }
+  } except [visit]
+
+  // It fails if the whole batches have less than the mark covers, and otherwise gives their mark.
+  claim every image: Image {
+    if succeeds and image.is_in(file) and image.has_no_more() {
+      payloads_of(image.batches).size >= (mark?.size else 0)
+        and image.has_mark_at(image.batches.size, result.mark)
     }
   } except [visit]
 
@@ -77,7 +139,7 @@ fn replay<E>(file: io.File, mark: Mark?, visit: fn(Commit) fails E) -> End {
   var frames = frames_in(file, mark), last_commit = 0
   spec var done = 0
   loop {
-    invariant done >= 0 and last_commit == pass_on.calls.size
+    invariant done >= 0 and last_commit == pass_on.calls.size and frames.mark == mark
     invariant every contents: List<u8> {
       if io.holds(file.name, contents) { frames.file_size == contents.size }
     }
@@ -86,8 +148,20 @@ fn replay<E>(file: io.File, mark: Mark?, visit: fn(Commit) fails E) -> End {
       if image.is_in(file) {
         frames.file_size == image.contents.size
           and image.has_reached(done, frames.offset, last_commit)
-          and (done <= image.batches.size or not image.is_intact())
+          and if done <= image.batches.size {
+            image.has_mark_at(done, frames.reached)
+          } else {
+            not image.has_no_more()
+          }
       }
+    }
+
+    prove every image: Image {
+      if image.is_valid() and image.has_mark_at(done, frames.reached) {
+        image.leads_to_mark(done, frames.reached, mark)
+      }
+    } by {
+      mark_is_ahead(image, done, frames.reached, mark)
     }
 
     offset = frames.offset

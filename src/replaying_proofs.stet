@@ -27,6 +27,17 @@ spec fn Image.is_next(self, done: Int, offset: Int, commits: Int) -> Bool {
     }
 }
 
+// That reader has met the store's mark by the last batch, and no batch disagrees with it.
+spec fn Image.leads_to_mark(self, done: Int, reached: Mark, mark: Mark?) -> Bool {
+  batch = @batches.get(done) else return not @goes_with(mark) or reached.size >= (mark?.size else 0)
+  @payloads_before(done + 1).size == reached.size + payload_of(batch).size
+    and crc.crc32_of(0, @payloads_before(done + 1))
+      == crc.crc32_of(reached.checksum, payload_of(batch))
+    and not (@goes_with(mark)
+      and mark is some(saved)
+      and saved.rules_out(reached, payload_of(batch)))
+}
+
 // In the batch's payload, the first `count` commits end at `at`.
 spec fn starts_at(batch: [Commit], count: Int, at: Int) -> Bool {
   0 <= count <= batch.size and at == payload_of(batch[..count]).size
@@ -65,6 +76,28 @@ proof fn batch_is_next(image: Image, index: Int) {
   if index < image.batches.size - 1 {
     batch_is_next(Image { ..image, batches: image.batches[..image.batches.size - 1] }, index)
   }
+}
+
+proof fn mark_is_ahead(image: Image, done: Int, reached: Mark, mark: Mark?) {
+  require image.has_mark_at(done, reached)
+  claim image.leads_to_mark(done, reached, mark)
+
+  if image.batches.get(done) is some(batch) {
+    prove image.payloads_before(done + 1) == image.payloads_before(done) + payload_of(batch)
+    crc.crc32_of_concatenation(0, image.payloads_before(done), payload_of(batch))
+  }
+
+  if 0 <= image.marked <= done { payloads_grow(image, image.marked, done) }
+  if done < image.marked <= image.batches.size { payloads_grow(image, done + 1, image.marked) }
+}
+
+proof fn payloads_grow(image: Image, fewer: Int, more: Int) {
+  require 0 <= fewer <= more <= image.batches.size
+  claim image.payloads_before(fewer).size < image.payloads_before(more).size
+    or image.payloads_before(fewer) == image.payloads_before(more)
+  decreases more
+
+  if fewer < more { payloads_grow(image, fewer, more - 1) }
 }
 
 proof fn prefix_payload(batch: [Commit], count: Int) {
