@@ -1,21 +1,7 @@
 # Notes
 
 ## Open questions
-- **Does a commit that lands after a transaction begins, but before it reads the record, defeat it?**
-  SPEC.md checks a commit "against everything committed since its procedure began", but its rule is
-  that nothing "has changed since it read it". We follow the rule: the transaction read the new
-  value, so it wins. Only a write that comes after the read is a conflict.
-- **Who is a rival during a protected turn?** We hold back every other commit that writes, whatever
-  records it writes. A transaction that only reads, or that aborts, can't hurt the turn and isn't held.
-- **How often is "too often"?** Three losses, unless `--turn-after` says otherwise.
-- **May `log` and `dump` rewrite the store?** They never do, so they work on a full or read-only disk.
-  The price is rule 5's exception: once a sync has failed, only a copy of the log makes its bytes safe.
-- **Must all damage to the log's end be noticed?** SPEC.md asks only that the log survive a kill. Three
-  kinds of damage look like a torn end: a log that has lost its end, damage to the last batch of a killed
-  run, and damage to a batch's header along with every header after it, as a zeroed last sector can be.
-  `log` and `dump` then silently leave out reported commits, and the next run removes them. The other way
-  round, a log is refused if a power cut loses the header of a batch whose values were chosen to spell
-  one. Keeping the synced length in a second file would settle them all, for one more sync in each batch.
+None.
 
 ## Rules that must always hold
 1. A transaction commits only if nothing it read has changed since it read it.
@@ -28,8 +14,15 @@
 6. Every retry names a record that the loser read and that someone else then changed.
 7. A transaction aborts only if its call, run alone after the commits so far, aborts with that reason.
 8. A text that's too long aborts only its own transaction.
+9. Once a store is protected, no damage to one file's bytes, and no loss of commits.log, lets a command
+   succeed without a commit that a run reported.
+10. Kills, power cuts and failed writes or syncs, at any point and in any order, never lose such a commit
+    or leave a store that's refused as damaged. That includes a store's first run, and the run that first
+    protects an old one.
 
 ## Other rules that a user would notice
+- A commit that lands before a transaction reads the record is no conflict, even if it lands after the
+  transaction began.
 - Any committed write is a change, even of the same value, or one that's later undone. So is creating a
   record that was read as missing.
 - Writing a record without reading it never causes its writer to lose. The later commit's value stays.
@@ -41,6 +34,9 @@
 - Writing nil deletes a record. A variable that was set only in a branch that didn't run is nil.
 - Procedures have no loops or calls, so every turn ends. Blocks and expressions nest at most 100 deep.
 - A text has no escapes, and can't hold a quote or a control character.
+- Three losses earn a turn, unless `--turn-after` says otherwise.
+- A protected turn holds back every other commit that writes, whatever records it writes. A transaction
+  that only reads, or that aborts, isn't held.
 - There's one turn at a time, in the order that they were earned, and a transaction takes no steps
   while it waits for its own. When a turn ends, the commits that it held are validated in the order
   that they arrived, before the next turn starts.
@@ -51,9 +47,12 @@
 - A run that's stopped, even by a closed output pipe, keeps a prefix of its commits. That may go past
   the last one that it printed. Transactions that were open are forgotten.
 - A run has the store to itself. Other runs, `dump` and `log` wait for it, and it waits for them.
+- `dump` and `log` never change the store, so they work on a full or read-only disk. The price is rule
+  5's exception.
 - `dump` and `log` first sync a log whose last run didn't finish, and exit with 3 if they can't.
 - A run first replaces such a log with a copy, and exits with 3 if there's no room for one, or if
   commits.log is a symbolic link. The store's folder may be a link.
-- A run removes a torn end from the log, with a warning. Damage before that is refused, and no byte is
-  changed.
+- Every run replaces commits.mark as it starts, so it has to be able to write in the store's folder.
+- A run ends the log with 16 bytes that hold no commit. Damage to just those counts as a torn write.
+- Only each `++` is limited, and not a run's memory as a whole.
 - The log is never shortened. Each command replays all of it, and the records have to fit in memory.

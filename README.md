@@ -55,6 +55,34 @@ loosest to tightest, the operators are `or`, `and`, `not`, the comparisons `== !
 A `++` whose result would have more than 1,048,576 bytes of UTF-8 aborts its transaction, with the reason
 `line N: the text is too long`. A longer literal or stored text can still be read, compared and written.
 
+## Damage, backups and rescue
+
+A store has two files. commits.log has the commits, and commits.mark protects them, by recording how much
+of the log a run may have reported. If a reported commit is damaged or missing, or commits.log is gone,
+`run`, `dump` and `log` say "damaged", exit with 3 and change no file. `log` may first print some commits.
+If only commits.mark is damaged, the store either opens with all its commits or is refused in the same way.
+A write that a crash tore was never reported, and the next run removes it with a warning.
+
+**A folder with only commits.log isn't protected,** whether an older version made it or its mark was removed.
+It opens, but if its log was cut short or damaged near the end, those commits can go missing unnoticed.
+And a torn write that lost its header is refused if its values spell one. The next run, even of an empty
+script, protects all the commits that it finds.
+
+**To back a store up,** copy the whole folder while no run is using it, and restore both files together.
+If a run may be going, copy commits.mark first, since a mark that's newer than its log is refused.
+
+**To get the surviving commits out of a refused store,** leave it as it is, and copy the good part of its
+log to a new folder. If the message is "the store's log is damaged at byte 522":
+
+    $ mkdir rescued
+    $ head -c 522 db/commits.log > rescued/commits.log
+    $ tmp/occ log rescued
+
+That store has the commits from before the damage. It lacks all later ones, and will give out their numbers
+again. If the message is about commits.mark, copy the whole log, and nothing is lost. At byte 0, either the
+log is gone and you need a backup, or its first line is damaged. Then copy it with
+`{ echo 'occ log 1'; tail -c +11 db/commits.log; } > rescued/commits.log`.
+
 ## What's proved, and what's tested
 
 Proved of transactions, for any procedures and any interleaving:
@@ -73,12 +101,14 @@ Proved of transactions, for any procedures and any interleaving:
 
 Proved of the log:
 - Whenever a run prints to standard output, each of its commits so far is in the log and synced, and
-  it has added no others. No batch is written until all before it has been synced.
+  it has added no others. The mark has been moved past them and synced too. No batch is written until all
+  before it has been synced, and the mark only moves past a batch once that has been.
 - At those times, running the calls that it has logged one at a time, in commit order, on the records
   that it began with, gives exactly the records that the log stores.
 - If a log begins with batches that were saved whole, recovery reads their commits back in order,
   whatever follows them. It either fails, or has read them all and cuts off none. A log that's intact, or
-  whose last write was only cut short, is never called damaged, and gives no other commits. A batch with
+  whose last write was only cut short, gives no other commits, and is never called damaged if it has its
+  own mark or none. Recovery fails if the whole batches have fewer bytes than the mark covers. A batch with
   a good header and anything after it is never taken for a torn end. All of this supposes that the file
   doesn't change as it's read.
 - The records that recovery builds from some commits have the last value written to each key.
@@ -90,7 +120,8 @@ Where the proofs stop:
 - They're about the bytes that are written and read, and not about what a crash does to a disk. That a
   reported commit survives, that a torn batch is dropped whole, and that damage is refused are only
   tested. The tests try kills, power cuts and failing disks, alone and one after another, as well as
-  damaged bytes, and kill the built program. That a run's copy of a log has its bytes is only tested too.
+  damaged bytes, and kill the built program. That a run's copy of a log has its bytes is only tested too,
+  as are that a mark reads back as it was written, and that a log that's gone or another store's is refused.
 - `dump` and `log` are proved to take a lock before they replay the log. That commands wait for each
   other is only tested, by pausing one at each file operation.
 - The words of the output, the names of transactions in the log, the order of turns, and the last step
