@@ -195,16 +195,22 @@ fn History.damage(edit self, name: Str, damage: Damage) {
   @disk.write_file(name, contents)
 }
 
+// The fake disk also lists a replaced file, which has no name, until its folder is synced.
+fn in_store(take files: Map<Text, List<u8>>) -> Map<Text, List<u8>> {
+  files.retain((name, _) => name.starts_with("db/"))
+  files
+}
+
 // Damages one of a protected store's files. A listing and a run then each find every reported
 // commit, or else call the store damaged and leave it as it is.
 fn check_damage(origin: Origin, steps: [Step], file: Size, damage: Damage) {
   var history = History.new(origin, steps)
   if not history.is_protected { history.take_step(:run(:soon)) }
-  names = history.disk.files.keys().filter(name => not name.starts_with("db/.")).sorted()
+  names = in_store(history.disk.files).keys().filter(name => not name.starts_with("db/.")).sorted()
   history.damage(names[file % names.size], damage)
 
   with Fs, Disk, FileInfo, FileControl = edit history.disk {
-    before = copy Fs.files
+    before = in_store(Fs.files)
     for is_run in [false, true] {
       var found = List<Commit>()
       {
@@ -216,7 +222,7 @@ fn check_damage(origin: Origin, steps: [Step], file: Size, damage: Damage) {
 
         expect has_all(found, history.reported)
       } catch e {
-        expect e is Damaged(_) | DamagedMark(_) and Fs.files == before
+        expect e is Damaged(_) | DamagedMark(_) and in_store(Fs.files) == before
       }
     }
   }
@@ -240,4 +246,9 @@ test "nor does a cut in the last commit, after a run that lost power at any poin
   with Fs, Disk, FileInfo, FileControl = edit history.disk {
     expect commit_log.read("db", _ => {}) fails Damaged { .. }
   }
+}
+
+test "nor does damage to a log whose folder hasn't been synced" {
+  steps: List<Step> = [:failing_run(:soon, 14), :failing_run(:in_next_block, 6)]
+  check_damage(:old_unsealed, steps, 0, :zero_from(0))
 }
