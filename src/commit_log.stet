@@ -106,6 +106,7 @@ pub fn read<E>(folder: Path, visit: fn(Commit) fails E) {
   claim before replay(_, mark, _) { last marks.read returned found and found == mark } except [
     visit,
   ]
+
   claim before replay(_, _, _) {
     // So no run can add to the log, or cut it, while it's being read.
     io.File.lock returned _ and io.File.unlock never called
@@ -274,7 +275,6 @@ fn Writer.write_batch(edit self) {
   @file.add(framing.encode(@file.size, @unsaved))
   @file.sync()
   if not @unsaved.is_empty() { @mark_file.advance(@unsaved) }
-  proof crc.crc32_of_concatenation(@first_mark.checksum, payloads_of(@saved), @unsaved)
   @unsaved.clear()
   (@saved, @batch) = (proof_only(@saved + [@batch]), proof_only([]))
 }

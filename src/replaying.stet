@@ -60,7 +60,6 @@ fn check_frames(file: io.File, mark: Mark?) {
   var frames = frames_in(file, mark)
   spec var done = 0
   loop {
-    invariant done >= 0 and frames.mark == mark
     invariant every image: Image {
       if image.is_in(file) and image.is_intact() {
         frames.file_size == image.contents.size

@@ -82,12 +82,6 @@ proof fn mark_is_ahead(image: Image, done: Int, reached: Mark, mark: Mark?) {
   require image.has_mark_at(done, reached)
   claim image.leads_to_mark(done, reached, mark)
 
-  if image.batches.get(done) is some(batch) {
-    prove image.payloads_before(done + 1) == image.payloads_before(done) + payload_of(batch)
-    crc.crc32_of_concatenation(0, image.payloads_before(done), payload_of(batch))
-  }
-
-  if 0 <= image.marked <= done { payloads_grow(image, image.marked, done) }
   if done < image.marked <= image.batches.size { payloads_grow(image, done + 1, image.marked) }
 }
 
