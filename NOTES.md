@@ -4,14 +4,15 @@
 None.
 
 ## Rules that must always hold
-1. A transaction commits only if nothing it read has changed since it read it.
+1. A transaction commits only if nothing it read has changed since it read it, and no record has appeared,
+   changed or vanished among the keys that it scanned since it scanned them.
 2. Running the committed procedures one at a time, in commit order, gives exactly the stored records.
-3. A transaction on its protected turn never loses to a conflict.
+3. A transaction on its protected turn never loses to a conflict, whatever it reads or scans.
 4. Nobody starves: every transaction ends, after no more losses than it takes to earn a turn.
 5. A commit that was reported, by a run, `log` or `dump`, survives a kill or a power cut, and no commit
    survives in part. One exception: after a failed sync, and until the next run, `log` and `dump` may
    show a last batch that no run reported, and that a power cut takes back.
-6. Every retry names a record that the loser read and that someone else then changed.
+6. Every retry names a key that the loser read or scanned, and that someone else then changed.
 7. A transaction aborts only if its call, run alone after the commits so far, aborts with that reason.
 8. A text that's too long aborts only its own transaction.
 9. Once a store is protected, no damage to one file's bytes, and no loss of commits.log, lets a command
@@ -24,19 +25,28 @@ None.
 - A commit that lands before a transaction reads the record is no conflict, even if it lands after the
   transaction began.
 - Any committed write is a change, even of the same value, or one that's later undone. So is creating a
-  record that was read as missing.
+  record that was read as missing, or deleting one that wasn't there.
+- A scan counts as a read of every key under its prefix, with a record or not, except those that the
+  transaction had written or deleted before that scan.
 - Writing a record without reading it never causes its writer to lose. The later commit's value stays.
-- A transaction sees its own writes, and gets the same value if it reads a record twice.
-- If several of its reads are stale, a retry names the earliest, and the last commit that wrote it.
+- A transaction sees its own writes. Until it writes a key, the key keeps the value or the absence that
+  the attempt first saw there, across reads and scans in any order.
+- If several of its reads and scans are stale, a retry is about the earliest. For a scan it names the first
+  changed key in `dump`'s order. It also names the last commit that wrote the key.
 - An abort is validated like a commit. If its reads are stale, it counts as a loss and reruns.
 - Overflow, division by zero or a value of the wrong kind aborts the transaction, and names the line.
   Division rounds toward zero, and only numbers can be ordered.
 - Writing nil deletes a record. A variable that was set only in a branch that didn't run is nil.
-- Procedures have no loops or calls, so every turn ends. Blocks and expressions nest at most 100 deep.
+- Procedures have no calls, and their only loop goes through what one scan found, so every turn ends.
+  Blocks and expressions nest at most 100 deep.
+- A loop inside another, or one whose two variables have the same name, is a mistake in the script.
+  Its variables count as set from its block on, and are nil if nothing has set them.
+- `for`, `in` and `scan` aren't reserved. A statement that starts with `for =` sets a variable.
+- Scanning a few records, and validating that, stays cheap whatever else the store holds or once held.
 - A text has no escapes, and can't hold a quote or a control character.
 - Three losses earn a turn, unless `--turn-after` says otherwise.
 - A protected turn holds back every other commit that writes, whatever records it writes. A transaction
-  that only reads, or that aborts, isn't held.
+  that only reads or scans, or that aborts, isn't held.
 - There's one turn at a time, in the order that they were earned, and a transaction takes no steps
   while it waits for its own. When a turn ends, the commits that it held are validated in the order
   that they arrived, before the next turn starts.
