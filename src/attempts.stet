@@ -1,6 +1,7 @@
 // One try at running a transaction. It takes no locks: it remembers what it has read, and keeps its
 // writes to itself until it commits.
 import ./machine { Call, Machine, Request }
+import ./reads { Reads }
 import ./serial { Completed, run_alone, value_in }
 import ./store { Record, Store }
 import ./values { Value }
@@ -10,14 +11,14 @@ pub type Access = got(Text, Value) | put(Text, Value)
 pub type Attempt {
   pub readonly call: Call,
   machine: Machine,
-  pub readonly reads: Map<Text, Record> = Map(),
+  pub readonly reads: Reads = Reads.new(),
   pub readonly writes: Map<Text, Value> = Map(),
   pub readonly so_far: ProofOnly<Completed>,
 }
   claim @so_far.call == @call and @so_far.steps >= 0
   // On any records that agree with its reads, it has done just what it would have done alone.
   claim every records: SpecMap<Text, Value> {
-    if agrees(@reads, records) { matches_run(@so_far, @machine, @writes, records) }
+    if agrees(@reads.records, records) { matches_run(@so_far, @machine, @writes, records) }
   }
 
 pub spec fn agrees(reads: Map<Text, Record>, records: SpecMap<Text, Value>) -> Bool {
@@ -62,14 +63,14 @@ pub fn Attempt.step(edit self, store: Store) -> Access? {
 
   // Validation sees each record that was read from the store, as it was when it was first read.
   claim if (old self).request() is :get(key) and not (old @writes).has(key) {
-    @reads.get(key) == ((old @reads).get(key) else store.get(key))
+    @reads.records.get(key) == ((old @reads).records.get(key) else store.get(key))
   }
 
-  claim every key, seen in old @reads { @reads.get(key) == seen }
+  claim every key, seen in (old @reads).records { @reads.records.get(key) == seen }
 
   match copy @machine.request {
     :get(key) => {
-      value = @writes.get(key) else @reads.get_or_insert(key, store.get(key)).value
+      value = @writes.get(key) else @reads.get(key, store)
       @machine = machine.resume(@machine, value)
       @so_far = proof_only(Completed { call: @call, steps: @so_far.steps + 1 })
       :got(key, value)
@@ -86,17 +87,15 @@ pub fn Attempt.step(edit self, store: Store) -> Access? {
 
 // True if every record that the attempt has read still has the value and version that it saw.
 pub spec fn Attempt.is_current(self, store: Store) -> Bool {
-  every key, seen in @reads { store.get(key) == seen }
+  every key, seen in @reads.records { store.get(key) == seen }
 }
 
 // Validates the attempt. Returns the first record that it read and that has changed since.
 pub fn Attempt.first_conflict(self, store: Store) -> Text? {
   claim (result is none) == @is_current(store)
-  claim if result is some(key) { @reads.get(key) is some(seen) and seen != store.get(key) }
-
-  for key, seen in @reads {
-    if store.get(key) != seen { return key }
+  claim if result is some(key) {
+    @reads.records.get(key) is some(seen) and seen != store.get(key)
   }
 
-  none
+  @reads.first_conflict(store)
 }

@@ -162,7 +162,7 @@ spec fn Engine.has_stale_read(self, id: Id, loss: Loss) -> Bool {
 
 // The loss names a record that the attempt read, and the last of the commits that have changed it.
 spec fn is_cause(loss: Loss, attempt: Attempt, store: Store) -> Bool {
-  attempt.reads.get(loss.key) is some(seen)
+  attempt.reads.records.get(loss.key) is some(seen)
     and seen != store.get(loss.key)
     and loss.changed_by == store.get(loss.key).version
 }
@@ -351,7 +351,7 @@ fn Engine.conclude(edit self, take transaction: Transaction) -> Outcome {
   if attempt.request() is :abort(reason) {
     // It has been validated, so it read what it would have read alone.
     spec records = serial.run_in_order(@store.committed, @store.initial) else @store.initial
-    prove attempts.agrees(attempt.reads, records)
+    prove attempts.agrees(attempt.reads.records, records)
     return :aborted(reason)
   }
 

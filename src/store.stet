@@ -1,5 +1,6 @@
 // The committed records, in memory.
 import ./attempts { Attempt }
+import ./key_index { KeyIndex, Stamp }
 import ./machine { Call }
 import ./serial { Completed, aborts_alone, run_in_order, value_in }
 import ./values { Value }
@@ -8,8 +9,11 @@ import ./values { Value }
 // else 0. A removed record keeps its version, so that creating and removing it counts as a change.
 pub data Record { value: Value = :nil, version: Size = 0 }
 
+fn Record.stamp(self) -> Stamp { Stamp { version: @version, exists: @value is not :nil } }
+
 pub type Store {
   records: Map<Text, Record>,
+  index: KeyIndex? = none,  // It slows each write, so only a store that will be scanned has one.
   pub readonly last_commit: Size,
   pub readonly initial: ProofOnly<SpecMap<Text, Value>>,
   pub readonly committed: ProofOnly<List<Completed>> = proof_only([]),
@@ -21,17 +25,37 @@ pub type Store {
   }
 
 // Opens a store on the values that commits 1 to `last_commit` left.
-pub fn Store.new(values: Map<Text, Value>, last_commit: Size) -> Store {
+pub fn Store.new(values: Map<Text, Value>, last_commit: Size, can_scan: Bool = false) -> Store {
   claim result.last_commit == last_commit and result.committed.is_empty()
   claim identical(result.initial, SpecMap.of(values))
   claim every key: Text { result.get(key).value == (values.get(key) else :nil) }
 
   var records = Map<Text, Record>()
   for key, value in values { records[key] = Record { value } }
-  Store { records, last_commit, initial: proof_only(SpecMap.of(values)) }
+  index: KeyIndex? = if can_scan { index_of(records) } else { none }
+  Store { records, index, last_commit, initial: proof_only(SpecMap.of(values)) }
+}
+
+fn index_of(records: Map<Text, Record>) -> KeyIndex {
+  var index = KeyIndex.new()
+  for key, record in records { index.put(key, record.stamp()) }
+  index
 }
 
 pub fn Store.get(self, key: Str) -> Record { @records.get(key) else Record {} }
+
+// Returns the keys of the records under the prefix.
+pub fn Store.keys_under(self, prefix: Str) -> List<Text> { @scan_index().existing(prefix) }
+
+// Returns the first key under the prefix, other than those in `skipped`, that was written after
+// commit number `since`.
+pub fn Store.first_change(self, prefix: Str, since: Size, skipped: Set<Text>) -> Text? {
+  @scan_index().first_change(prefix, since, skipped)
+}
+
+fn Store.scan_index(self) -> read KeyIndex {
+  @index else panic("a script that scans opens its store with `can_scan`")
+}
 
 // True if the call would abort with this reason, were it run alone after the commits so far.
 pub spec fn Store.would_abort(self, call: Call, reason: Text) -> Bool {
@@ -59,10 +83,11 @@ pub fn Store.commit(edit self, attempt: Attempt) {
 
   // What the attempt read is what it would have read alone, after all the earlier commits.
   spec before = run_in_order(@committed, @initial) else @initial
-  prove attempts.agrees(attempt.reads, before)
+  prove attempts.agrees(attempt.reads.records, before)
 
   @last_commit += 1
   install(edit @records, attempt.writes, @last_commit)
+  if edit @index is some(index) { note_writes(edit index, attempt.writes, @last_commit) }
   @committed = proof_only(@committed + [attempt.so_far])
 }
 
@@ -76,4 +101,8 @@ fn install(edit records: Map<Text, Record>, writes: Map<Text, Value>, version: S
   }
 
   for key, value in writes { records[key] = Record { value, version } }
+}
+
+fn note_writes(edit index: KeyIndex, writes: Map<Text, Value>, version: Size) {
+  for key, value in writes { index.put(key, Stamp { version, exists: value is not :nil }) }
 }
