@@ -1,12 +1,12 @@
 // One try at running a transaction. It takes no locks: it remembers what it has read, and keeps its
 // writes to itself until it commits.
-import ./machine { Call, Machine, Request }
+import ./machine { Call, Machine, Request, Row }
 import ./reads { Reads }
 import ./serial { Completed, run_alone, value_in }
 import ./store { Record, Store }
 import ./values { Value }
 
-pub type Access = got(Text, Value) | put(Text, Value)
+pub type Access = got(Text, Value) | put(Text, Value) | scanned(Text, count: Size)
 
 pub type Attempt {
   pub readonly call: Call,
@@ -49,8 +49,8 @@ pub fn Attempt.request(self) -> read Request { @machine.request }
 
 pub spec fn Attempt.steps_left(self) -> Int { @machine.steps_left() }
 
-// Makes the attempt's next read or write. Returns none if it has reached its commit or an abort.
-// An attempt sees its own writes, and a record that it reads twice gives the same value.
+// Makes the attempt's next read, write or scan. Returns none if it has reached its commit or an
+// abort. An attempt sees its own writes, and a record that it reads twice gives the same value.
 pub fn Attempt.step(edit self, store: Store) -> Access? {
   claim @call == old @call
   claim if (old self).is_current(store) { @is_current(store) }
@@ -81,8 +81,41 @@ pub fn Attempt.step(edit self, store: Store) -> Access? {
       @so_far = proof_only(Completed { call: @call, steps: @so_far.steps + 1 })
       :put(key, value)
     }
+    :scan(prefix) => {
+      rows = scan(prefix, edit @reads, @writes, store)
+      count = rows.size
+      @machine = machine.resume_scan(@machine, rows)
+      @so_far = proof_only(Completed { call: @call, steps: @so_far.steps + 1 })
+      :scanned(prefix, count)
+    }
     :commit | :abort(_) => none
   }
+}
+
+// Reads all that's under the prefix, and returns the records there as the attempt sees them.
+fn scan(prefix: Str, edit seen: Reads, writes: Map<Text, Value>, store: Store) -> List<Row> {
+  written = keys_under(prefix, writes)
+  seen.scan(prefix, Set.of(written), store)
+
+  var keys = keys_under(prefix, seen.records) + written
+  keys.sort()
+  keys.dedup()
+  var rows = List<Row>()
+  for key in take keys {
+    value = writes.get(key) else seen.records[key].value
+    if value is not :nil { rows.push(Row { key, value }) }
+  }
+
+  rows
+}
+
+fn keys_under<V>(prefix: Str, map: Map<Text, V>) -> List<Text> {
+  var keys = List<Text>()
+  for key, _ in map {
+    if key.starts_with(prefix) { keys.push(key) }
+  }
+
+  keys
 }
 
 // True if every record that the attempt has read still has the value and version that it saw.

@@ -16,7 +16,12 @@ const max_nesting = 100
 // `offset` is where in the script the operation comes from.
 data Emitted { operation: Operation, offset: Size }
 
-type Compiler { variables: Map<Text, Size> = Map(), code: List<Emitted> = [], nesting: Int = 0 }
+type Compiler {
+  variables: Map<Text, Size> = Map(),
+  code: List<Emitted> = [],
+  nesting: Int = 0,
+  is_in_loop: Bool = false,
+}
 
 // Compiles `(parameters) { statements }`. `lines` is an index of the scanner's text.
 pub fn compile(name: Str, edit input: Scanner, lines: LineIndex) -> Procedure {
@@ -68,6 +73,9 @@ fn Compiler.statement(edit self, edit input: Scanner) {
     @emit(:abort, start)
   } else {
     name = tokens.name(edit input, "a statement or a closing brace")
+
+    // `for` isn't reserved, since older scripts may have a variable of that name.
+    if name == "for" and input.skip_to_token() != '=' { return @scan_loop(edit input, start) }
     input.expect_token("=")
     @expression(edit input)
     @emit(:store(@variable(name)), start)
@@ -92,6 +100,31 @@ fn Compiler.branches(edit self, edit input: Scanner) {
   }
 
   @land(exits)
+}
+
+// Compiles what follows the `for` at `start`.
+fn Compiler.scan_loop(edit self, edit input: Scanner, start: Size) {
+  if @is_in_loop { fail input.error_at(start, "a loop can't be inside another") }
+
+  key = tokens.name(edit input, "a variable for the key")
+  input.expect_token(",")
+  value_start = tokens.next_offset(edit input)
+  value = tokens.name(edit input, "a variable for the value")
+  if value == key {
+    fail input.error_at(value_start, "the key and the value need different variables")
+  }
+
+  tokens.expect_keyword(edit input, "in")
+  tokens.expect_keyword(edit input, "scan")
+  @parenthesized(edit input)
+  skip = @emit(:scan(0), start)
+  @emit(:store(@variable(value)), start)
+  @emit(:store(@variable(key)), start)
+  @is_in_loop = true
+  @block(edit input)
+  @is_in_loop = false
+  @land([skip])
+  @emit(:next_pass, start)
 }
 
 fn Compiler.expression(edit self, edit input: Scanner) {
@@ -222,6 +255,7 @@ fn Compiler.land(edit self, jumps: [Size]) {
       :jump_unless(_) => :jump_unless(here)
       :jump_if_present(_) => :jump_if_present(here)
       :jump_if_is(truth, _) => :jump_if_is(truth, here)
+      :scan(_) => :scan(here)
       else => panic("only a jump has a target")
     }
   }

@@ -1,6 +1,7 @@
-import ./machine { Call }
+import ./machine { Call, Row }
 
 // Runs the statements with x = 7, where every record reads as nil, and lists their requests.
+// A scan of "a" finds two records, and any other finds none.
 fn requests(statements: Str) -> Text {
   text = "(x) \{ {statements} }"
   var input = tokens.scanner(text)
@@ -11,6 +12,15 @@ fn requests(statements: Str) -> Text {
     match running.request {
       :get(key) => listed.add("get {key}; ")
       :put(key, value) => listed.add("put {key} {value.literal()}; ")
+      :scan(prefix) => {
+        listed.add("scan {prefix}; ")
+        found: List<Row> = [
+          Row { key: "a1", value: :number(1) },
+          Row { key: "a2", value: :number(2) },
+        ]
+        running = machine.resume_scan(running, if prefix == "a" { found } else { [] })
+        continue
+      }
       :commit => return listed + "commit"
       :abort(reason) => return listed + "abort {reason}"
     }
@@ -55,6 +65,26 @@ test requests {
   "# a comment\n y = 1\n y = x / 0"      => "abort line 3: division by zero"
   "y = y"                                => "y hasn't been set"
   "step = 1"                             => "expected a statement or a closing brace, but step is a reserved word"
+}
+
+fn looping(statements: Str) -> Text { requests(statements).trim_suffix("; commit") }
+
+test looping {
+  `for k, v in scan("a") { write(k, v) }`                        => "scan a; put a1 1; put a2 2"
+  `for k, v in scan("a") { k = 0  v = 0 }  write("k", k)`        => "scan a; put k 0"
+  `for k, x in scan("a") { }  write(k, x)`                       => "scan a; put a2 2"
+  `for k, x in scan("b" ++ x) { }  write("k", k)  write("x", x)` => "scan b7; put k nil; put x 7"
+  `for k, v in scan("a") { if v == 2 { abort(k) }  delete(k) }`  => "scan a; put a1 nil; abort a2"
+  `for k, v in scan("a") { }  for k, v in scan(k) { }`           => "scan a; scan a2"
+  `if false { for k, v in scan("a") { } }  write("k", k)`        => "put k nil"
+  `for = "a"  for in, scan in scan(for) { }  write(in, scan)`    => "scan a; put a2 2"
+  "for # a comment\n = 1  format = for  write(\"k\", format)"    => "put k 1"
+  "\nfor k, v\nin scan(\nx) \{ }"                                => "abort line 2: a prefix must be a text, not 7"
+  `for k, v in scan(k) { }`                                      => "k hasn't been set"
+  `for k, k in scan("a") { }`                                    => "the key and the value need different variables"
+  `for k, v of scan("a") { }`                                    => "expected in"
+  `for k, v in read("a") { }`                                    => "expected scan"
+  `for k, v in scan("a") { for l, w in scan("b") { } }`          => "a loop can't be inside another"
 }
 
 test "exactly one branch runs" {

@@ -211,8 +211,8 @@ pub fn Engine.runnable(self) -> List<Id> {
   ids
 }
 
-// Has a transaction make one read, one write or its try at committing. Returns none if it has ended
-// or is waiting. After each step, call `wake` until it returns none.
+// Has a transaction make one read, write or scan, or its try at committing. Returns none if it has
+// ended or is waiting. After each step, call `wake` until it returns none.
 pub fn Engine.step(edit self, id: Id) -> Event? {
   claim if result is some(event) {
     accounts_for(event.id, event.outcome, old self, self)

@@ -3,7 +3,8 @@
 // the answers that it's given.
 import ./values { Fault, Operator, Value }
 
-// The operations of a stack machine. Every jump goes forward, so every procedure ends.
+// The operations of a stack machine. Every jump goes forward, and only `next_pass` goes back, once
+// for each record that the latest scan found. So every procedure ends.
 pub type Operation =
   | push(Value)
   | load(Size)
@@ -17,11 +18,14 @@ pub type Operation =
   | read_record
   | write_record
   | abort
+  | scan(Size)  // Pops a prefix, and jumps over the loop's block to its `next_pass`.
+  | next_pass   // If the scan has a record left, pushes it and goes back to the block.
 
 fn Operation.goes_forward(self, position: Int) -> Bool {
   match self {
     :jump(target) | :jump_unless(target) | :jump_if_present(target) | :jump_if_is(_, target) =>
       target > position
+    :scan(target) => target > position
     else => true
   }
 }
@@ -36,9 +40,14 @@ pub data Procedure {
   code: List<Instruction>,
 } where every position, instruction in code { instruction.operation.goes_forward(position) }
 
+pub fn Procedure.has_scans(self) -> Bool { @code.any(each => each.operation is :scan(_)) }
+
 pub data Call { procedure: Frozen<Procedure>, arguments: List<Value> }
 
-pub type Request = get(Text) | put(Text, Value) | commit | abort(Text)
+pub type Request = get(Text) | put(Text, Value) | scan(Text) | commit | abort(Text)
+
+// A record that a scan found.
+pub data Row { key: Text, value: Value }
 
 pub type Machine {
   pub readonly request: Request = :commit,
@@ -46,6 +55,8 @@ pub type Machine {
   variables: List<Value>,
   stack: List<Value> = [],
   next: Size = 0,
+  block_start: Size = 0,      // Of the latest loop. Loops don't nest.
+  rows_left: List<Row> = [],  // The next one is at the end.
 }
 
 // It won't make more reads and writes than this.
@@ -75,6 +86,17 @@ pub fn resume(take machine: Machine, answer: Value) -> Machine {
   claim result.steps_left() < (old machine).steps_left()
 
   if machine.request is :get(_) { machine.stack.push(answer) }
+  machine.request = machine.run()
+  machine
+}
+
+// Goes on from a scan to the next request. `rows` is what the scan found, in order.
+pub fn resume_scan(take machine: Machine, take rows: List<Row>) -> Machine {
+  require machine.request is :scan(_)
+  claim result.steps_left() < (old machine).steps_left()
+
+  rows.reverse()
+  machine.rows_left = rows
   machine.request = machine.run()
   machine
 }
@@ -132,6 +154,16 @@ fn Machine.execute(edit self, operation: Operation) -> Request? {
       return :put(text_for("a key", @pop()), value)
     }
     :abort => return :abort(text_for("a reason to abort", @pop()))
+    :scan(target) => {
+      prefix = text_for("a prefix", @pop())
+      (@block_start, @next) = (@next, target)
+      return :scan(prefix)
+    }
+    :next_pass => if @rows_left.pop() is some(row) {
+      @stack.push(:text(row.key))
+      @stack.push(row.value)
+      @next = @block_start
+    }
   }
 
   none

@@ -21,7 +21,7 @@ type Command =
 
 data RunOptions {
   turn_after: LossLimit = 3,  // give a transaction a protected turn after N losses
-  is_quiet: Bool,             // leave out the begins, reads and writes
+  is_quiet: Bool,             // leave out the begins, reads, scans and writes
 }
 
 Command is cli.Cli

@@ -30,6 +30,7 @@ fn Model.check(edit self, id: Id, outcome: Outcome) {
   match outcome {
     :accessed(:got(key, _)) => if not seen.written.has(key) { @watched[id].read_keys.add(key) }
     :accessed(:put(key, _)) => @watched[id].written.add(key)
+    :accessed(:scanned(_, _)) => panic("no job scans")
     :committed(win) => {
       expect seen.stale.is_empty() and seen.job.run_alone(edit @records) is not none
       expect @holder is none or @holder == id or seen.written.is_empty()

@@ -9,7 +9,7 @@ import ./values { Value }
 pub type Command = begin(Call) | step(Id, count: Int) | commit(Id) | finish
 
 // `names` has the name of each transaction, at its id.
-pub data Script { names: List<Text>, commands: List<Command> }
+pub data Script { names: List<Text>, commands: List<Command>, has_scans: Bool }
 
 type Parser { procedures: Map<Text, Frozen<Procedure>> = Map(), ids: Map<Text, Id> = Map() }
 
@@ -24,7 +24,8 @@ pub fn parse(text: Str) -> Script {
     }
   }
 
-  Script { names: parser.ids.keys(), commands }
+  has_scans = parser.procedures.any((_, procedure) => procedure.has_scans())
+  Script { names: parser.ids.keys(), commands, has_scans }
 }
 
 fn Parser.define(edit self, edit input: Scanner, lines: LineIndex) {

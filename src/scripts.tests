@@ -2,6 +2,7 @@ const sample = """
   proc move(from, to) \{  # Moves a record.
     if read(to) != nil and not false \{ abort("é" ++ -(1 + 2)) } else \{ write(to, read(from) ?? 0) }
     delete(from)
+    for k, v in scan(from) \{ write(k, v + 1) }
   }
   begin a move("x", -1)
   begin b move(nil, true)
@@ -41,6 +42,10 @@ test mistake_in {
   "stept"            => "2:1: expected proc, begin, step, commit or finish"
 }
 
+test "only a script with a loop has scans" {
+  expect parse(sample).has_scans and not parse("proc scan(for) \{ in = for }").has_scans
+}
+
 test "a script with any byte damaged is refused, or else its calls can run" {
   for at in 0..sample.size {
     for byte in " \"()\{}-+?=1x".bytes {
@@ -55,7 +60,13 @@ test "a script with any byte damaged is refused, or else its calls can run" {
       for command in script.commands {
         :begin(call) = command else continue
         var running = machine.start(call)
-        while running.request is :get(_) | :put(_, _) { running = machine.resume(running, :nil) }
+        while running.request is not :commit | :abort(_) {
+          running = if running.request is :scan(prefix) {
+            machine.resume_scan(running, [machine.Row { key: prefix, value: :number(1) }])
+          } else {
+            machine.resume(running, :nil)
+          }
+        }
       }
     }
   }

@@ -24,7 +24,7 @@ pub spec fn run_alone(call: Call, records: SpecMap<Text, Value>, steps: Int) -> 
   match before.machine.request {
     :get(key) => resumed(before.machine, value_in(before.records, key), before.records)
     :put(key, value) => resumed(before.machine, :nil, before.records.with_entry(key, value))
-    :commit | :abort(_) => none
+    :scan(_) | :commit | :abort(_) => none
   }
 }
 

@@ -35,7 +35,8 @@ pub fn run(folder: Path, script: Script, settings: Settings) {
     Log.line("occ: removed {log.discarded_bytes} bytes of an unfinished write from the log")
   }
 
-  var running = Engine.new(Store.new(recovered.values, recovered.last_commit), settings.turn_after)
+  opened = Store.new(recovered.values, recovered.last_commit, can_scan: script.has_scans)
+  var running = Engine.new(opened, settings.turn_after)
   var session = Session {
     found: proof_only(recovered),
     log,

@@ -21,6 +21,11 @@ pub fn eat_keyword(edit input: Scanner, keyword: Str) -> Bool {
   input.eat_keyword(keyword, word_bytes)
 }
 
+pub fn expect_keyword(edit input: Scanner, keyword: Str) {
+  start = next_offset(edit input)
+  if not eat_keyword(edit input, keyword) { fail input.error_at(start, "expected {keyword}") }
+}
+
 // Reads a name. If there's none, the error says that `expected` was.
 pub fn name(edit input: Scanner, expected: Str) -> Text {
   start = next_offset(edit input)

@@ -11,7 +11,7 @@ pub type Transcript {
   turns: Int = 0,
 }
 
-// A quiet transcript leaves out the begins, reads and writes.
+// A quiet transcript leaves out the begins, reads, scans and writes.
 pub fn Transcript.new(take names: List<Text>, is_quiet: Bool) -> Transcript {
   Transcript { names, is_quiet }
 }
@@ -74,6 +74,8 @@ fn Transcript.describe(self, outcome: Outcome) -> Text {
     :accessed(:got(key, value)) => "reads \"{key}\" = {value.literal()}"
     :accessed(:put(key, :nil)) => "deletes \"{key}\""
     :accessed(:put(key, value)) => "writes \"{key}\" = {value.literal()}"
+    :accessed(:scanned(prefix, count)) =>
+      "scans \"{prefix}\": {count.with_noun("record", "records")}"
     :committed(win) => "commits as #{win.number}"
     :aborted(reason) => "aborts: {reason}"
     :lost(loss) => {

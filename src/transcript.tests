@@ -11,7 +11,7 @@ const procedures = """
 
 fn transcript_of(commands: Str, turn_after: LossLimit = 3, is_quiet: Bool = false) -> Text {
   script = scripts.parse(procedures + commands)
-  var running = Engine.new(Store.new(Map(), 0), turn_after)
+  var running = Engine.new(Store.new(Map(), 0, script.has_scans), turn_after)
   var transcript = Transcript.new(script.names, is_quiet), out = ""
   for report in reports_of(script.commands, edit running) { transcript.add(report, edit out) }
   out + transcript.summary().trim_end()
@@ -70,6 +70,14 @@ test "a protected turn, told quietly" {
     b commits as #3
     done: 3 commits, 0 aborts, 2 retries, 2 protected turns
     """
+}
+
+test "a scan is one step, and its count is written as in the summary" {
+  writes = List.filled_by(1000, i => "write(\"k{i}\", 0)").join(" ")
+  commands =
+    "proc p() \{ {writes} " + `for k, v in scan("k") {} for k, v in scan("k0") {} } begin t p()`
+  expect transcript_of(commands).lines()[1001..1004]
+    == [`t scans "k": 1,000 records`, `t scans "k0": 1 record`, "t commits as #1"]
 }
 
 expect transcript_of("") == "done: 0 commits, 0 aborts, 0 retries, 0 protected turns"
