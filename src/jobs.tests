@@ -4,7 +4,7 @@
 import random
 
 pub type Key = a | b | c
-pub type Kind = add | move | guard | peek | mirror | spread
+pub type Kind = add | move | guard | peek | mirror | spread | tally | drain | survey
 pub data Job { kind: Kind, first: Key, second: Key }
 
 // The sums can double with each job, so there are few enough that they fit.
@@ -21,6 +21,18 @@ const procedures = """
   proc guard(x, y) \{ if read(x) == nil \{ write(y, 100) } }
   proc peek(x, y) \{ if read(x) != read(y) \{ abort("unequal") } }
   proc mirror(x, y) \{ write(x, 7)  write(y, read(x) + read(y) ?? 0) }
+  proc tally(x, y) \{ n = 0  for k, v in scan(x) \{ n = (n * 3 + v % 1000) % 1000 }  write(y, n) }
+  proc drain(x, y) \{
+    write(y, 5)  delete(y ++ 1)
+    for k, v in scan(x) \{ if v % 2 == 0 \{ delete(k) } }
+  }
+  proc survey(x, y) \{
+    n = 0  first = read(x)
+    for k, v in scan(y ++ 1) \{ }
+    second = read(y ++ 10)
+    for k, v in scan("") \{ n = n + 1 }
+    if n % 3 == 0 \{ abort("threes") }
+  }
 
   """
 
@@ -47,6 +59,24 @@ pub fn Job.run_alone(self, edit records: Map<Text, Int>) -> Writes? {
       for i in 0..spread_width { writes["{y}{i}"] = records.get(x) }
       writes[y] = records.get(x)
     }
+    :tally => {
+      var n = 0
+      for key in records.keys().sorted() {
+        if key.starts_with(x) { n = (n * 3 + records[key] % 1000) % 1000 }
+      }
+
+      writes[y] = n
+    }
+    :drain => {
+      writes[y] = 5
+      writes["{y}1"] = none
+      for key in records.keys().sorted() {
+        if key.starts_with(x) and not writes.has(key) and records[key] % 2 == 0 {
+          writes[key] = none
+        }
+      }
+    }
+    :survey => if records.size % 3 == 0 { return none }
   }
 
   for key, value in writes {
@@ -74,7 +104,8 @@ pub fn script_of(jobs: [Job], seed: u64) -> Text {
 
 // Returns jobs of every kind, which are sure to collide.
 pub fn crowd() -> List<Job> {
-  List.filled_by(36, i => {
-    Job { kind: Kind.all[i % 6], first: Key.all[i / 6 % 2], second: Key.all[i / 6 % 3] }
+  kinds = Kind.all.size
+  List.filled_by(6 * kinds, i => {
+    Job { kind: Kind.all[i % kinds], first: Key.all[i / kinds % 2], second: Key.all[i / kinds % 3] }
   })
 }

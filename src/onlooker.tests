@@ -5,12 +5,32 @@ import ./jobs { Job, Writes }
 // A commit, as a retry would name it.
 data Change { transaction: Text, number: Int }
 
-// `reads` has the records that this attempt has read, and how many commits came before each read.
-data Watched {
-  job: Job,
-  reads: Map<Text, Int> = Map(),
-  written: Set<Text> = Set(),
-  losses: Int = 0,
+// A read of a key or a scan of a prefix, with the store and the attempt's writes as they were then.
+data Look {
+  target: Text,
+  is_scan: Bool,
+  records: Map<Text, Int>,
+  commits_before: Int,
+  written: Writes,
+}
+
+fn Look.has_read(self, key: Str) -> Bool {
+  not @written.has(key) and if @is_scan { key.starts_with(@target) } else { key == @target }
+}
+
+data Watched { job: Job, looks: List<Look> = [], written: Writes = Map(), losses: Int = 0 }
+
+// What the attempt has to find under a key that it has written, read or scanned.
+fn Watched.value_of(self, key: Str) -> Int? {
+  if @written.get(key) is some(value) { return value }
+  first = @looks.first_where(look => look.has_read(key)) else panic("it hasn't looked there")
+  first.records.get(key)
+}
+
+fn Watched.count_under(self, prefix: Str) -> Int {
+  var keys = Set.of(@written.keys())
+  for look in @looks { keys.extend(look.records.keys()) }
+  keys.count(key => key.starts_with(prefix) and @value_of(key) is not none)
 }
 
 pub type Onlooker {
@@ -49,12 +69,17 @@ fn Onlooker.follow(edit self, name: Str, news: Str, turn_after: Int) {
     "begins" => expect news == "begins {seen.job.literal()}"
     "reads" => {
       key = words[1].trim_chars("\"")
-      if not seen.written.has(key) and not seen.reads.has(key) {
-        expect words[3] == literal(@records.get(key))
-        @open[name].reads[key] = @log_lines.size
-      }
+      @look(name, key, is_scan: false)
+      expect words[3] == literal(@open[name].value_of(key))
     }
-    "writes" | "deletes" => @open[name].written.add(words[1].trim_chars("\""))
+    "scans" => {
+      prefix = words[1].trim_suffix(":").trim_chars("\"")
+      @look(name, prefix, is_scan: true)
+      count = @open[name].count_under(prefix)
+      expect news == "scans \"{prefix}\": {count} {if count == 1 { "record" } else { "records" }}"
+    }
+    "writes" => @open[name].written[words[1].trim_chars("\"")] = words[3].to_int()
+    "deletes" => @open[name].written[words[1].trim_chars("\"")] = none
     "commits" => {
       expect @first_stale(seen) is none and news == "commits as #{@log_lines.size + 1}"
       expect @holder is none or @holder == name or seen.written.is_empty()
@@ -86,9 +111,25 @@ fn Onlooker.follow(edit self, name: Str, news: Str, turn_after: Int) {
   }
 }
 
+fn Onlooker.look(edit self, name: Str, target: Str, is_scan: Bool) {
+  edit seen = @open[name]
+  commits_before = @log_lines.size
+  seen.looks.push(Look {
+    target,
+    is_scan,
+    records: @records,
+    commits_before,
+    written: seen.written,
+  })
+}
+
 fn Onlooker.first_stale(self, seen: Watched) -> Text? {
-  for key, commits_before in seen.reads {
-    if @last_changes.get(key) is some(change) and change.number > commits_before { return key }
+  for look in seen.looks {
+    changed = @last_changes.filter((key, change) => {
+      change.number > look.commits_before and look.has_read(key)
+    })
+
+    if changed.keys().sorted().first() is some(key) { return key }
   }
 
   none

@@ -5,10 +5,12 @@ import ./store { Store }
 import ./values { Value }
 
 // What an onlooker knows of a transaction. `stale` has the records that others have committed to
-// since this attempt read them.
+// since this attempt read or scanned them. Each scan has its prefix, and what had been written by
+// then.
 data Watched {
   job: Job,
   read_keys: Set<Text> = Set(),
+  scans: List<(Text, Set<Text>)> = [],
   written: Set<Text> = Set(),
   stale: Set<Text> = Set(),
   losses: Int = 0,
@@ -30,7 +32,7 @@ fn Model.check(edit self, id: Id, outcome: Outcome) {
   match outcome {
     :accessed(:got(key, _)) => if not seen.written.has(key) { @watched[id].read_keys.add(key) }
     :accessed(:put(key, _)) => @watched[id].written.add(key)
-    :accessed(:scanned(_, _)) => panic("no job scans")
+    :accessed(:scanned(prefix, _)) => @watched[id].scans.push((prefix, seen.written))
     :committed(win) => {
       expect seen.stale.is_empty() and seen.job.run_alone(edit @records) is not none
       expect @holder is none or @holder == id or seen.written.is_empty()
@@ -38,6 +40,11 @@ fn Model.check(edit self, id: Id, outcome: Outcome) {
       expect win.number == @commits and Set.of(win.writes.keys()) == seen.written
       for edit other in @watched {
         other.stale.add_all(other.read_keys.intersection(seen.written))
+        for (prefix, skipped) in other.scans {
+          other.stale.add_all(
+            seen.written.difference(skipped).filter(key => key.starts_with(prefix))
+          )
+        }
       }
     }
     :aborted(_) => expect seen.stale.is_empty() and seen.job.run_alone(edit @records) is none
@@ -61,9 +68,10 @@ fn Model.check(edit self, id: Id, outcome: Outcome) {
 
 // Runs the jobs in an order that the seed chooses, and checks every event against the model.
 fn check_run(jobs: [Job], seed: u64, turn_after: LossLimit) {
-  var running = Engine.new(Store.new(Map(), 0), turn_after)
+  script = scripts.parse(script_of(jobs, seed))
+  var running = Engine.new(Store.new(Map(), 0, script.has_scans), turn_after)
   var model = Model { turn_after, watched: jobs.map(job => Watched { job }) }
-  for report in reports_of(scripts.parse(script_of(jobs, seed)).commands, edit running) {
+  for report in reports_of(script.commands, edit running) {
     if report is :happened(event) { model.check(event.id, event.outcome) }
   }
 
