@@ -18,11 +18,14 @@ pub type Attempt {
   claim @so_far.call == @call and @so_far.steps >= 0
   // On any records that agree with its reads, it has done just what it would have done alone.
   claim every records: SpecMap<Text, Value> {
-    if agrees(@reads.records, records) { matches_run(@so_far, @machine, @writes, records) }
+    if agrees(@reads, records) { matches_run(@so_far, @machine, @writes, records) }
   }
 
-pub spec fn agrees(reads: Map<Text, Record>, records: SpecMap<Text, Value>) -> Bool {
-  every key, seen in reads { value_in(records, key) == seen.value }
+// True if the records have every value, and every absence, that was seen.
+pub spec fn agrees(reads: Reads, records: SpecMap<Text, Value>) -> Bool {
+  every key: Text {
+    if reads.value_of(key) is some(seen) { value_in(records, key) == seen }
+  }
 }
 
 pub spec fn matches_run(
@@ -33,9 +36,17 @@ pub spec fn matches_run(
 ) -> Bool {
   run_alone(so_far.call, records, so_far.steps) is some(alone)
     and alone.machine == paused
-    and every key: Text {
-      value_in(alone.records, key) == (writes.get(key) else value_in(records, key))
-    }
+    and is_overlay(alone.records, writes, records)
+}
+
+spec fn is_overlay(
+  after: SpecMap<Text, Value>,
+  writes: Map<Text, Value>,
+  before: SpecMap<Text, Value>,
+) -> Bool {
+  every key: Text {
+    value_in(after, key) == (writes.get(key) else value_in(before, key))
+  }
 }
 
 pub fn Attempt.new(take call: Call) -> Attempt {
@@ -63,10 +74,17 @@ pub fn Attempt.step(edit self, store: Store) -> Access? {
 
   // Validation sees each record that was read from the store, as it was when it was first read.
   claim if (old self).request() is :get(key) and not (old @writes).has(key) {
-    @reads.records.get(key) == ((old @reads).records.get(key) else store.get(key))
+    (old @reads).value_of(key) is not none or @reads.records.get(key) == store.get(key)
   }
 
-  claim every key, seen in (old @reads).records { @reads.records.get(key) == seen }
+  // It also sees each scan, which covers every key under its prefix that hadn't been written.
+  claim if (old self).request() is :scan(prefix) {
+    @reads.scans.last() is some(scan) and scan.since == store.last_commit and every key: Text {
+      scan.covers(key) == (key.starts_with(prefix) and not (old @writes).has(key))
+    }
+  }
+
+  claim (old @reads).leads_to(@reads, store)
 
   match copy @machine.request {
     :get(key) => {
@@ -94,15 +112,86 @@ pub fn Attempt.step(edit self, store: Store) -> Access? {
 
 // Reads all that's under the prefix, and returns the records there as the attempt sees them.
 fn scan(prefix: Str, edit seen: Reads, writes: Map<Text, Value>, store: Store) -> List<Row> {
+  claim (old seen).leads_to(seen, store)
+  claim seen.scans.last() is some(scan) and scan.since == store.last_commit and every key: Text {
+    scan.covers(key) == (key.starts_with(prefix) and not writes.has(key))
+  }
+
+  claim every records: SpecMap<Text, Value> {
+    if agrees(seen, records) { agrees(old seen, records) }
+  }
+
+  claim every records: SpecMap<Text, Value> {
+    every alone: SpecMap<Text, Value> {
+      if agrees(seen, records) and is_overlay(alone, writes, records) {
+        identical(result, serial.rows_under(prefix, alone))
+      }
+    }
+  }
+
   written = keys_under(prefix, writes)
   seen.scan(prefix, Set.of(written), store)
 
   var keys = keys_under(prefix, seen.records) + written
   keys.sort()
   keys.dedup()
+  prove every key: Text {
+    keys.has(key) == (key.starts_with(prefix) and (writes.has(key) or seen.records.has(key)))
+  }
+
+  prove keys.strictly_sorted((a, b) => a < b)
+  rows = rows_at(keys, seen.records, writes)
+  prove every key: Text {
+    if key.starts_with(prefix) { writes.has(key) or seen.value_of(key) is not none }
+  }
+
+  prove every records: SpecMap<Text, Value> {
+    every alone: SpecMap<Text, Value> {
+      if agrees(seen, records) and is_overlay(alone, writes, records) {
+        identical(rows, serial.rows_under(prefix, alone))
+      }
+    }
+  } by {
+    prove every key: Text {
+      if key.starts_with(prefix) { value_in(alone, key) == visible(key, seen.records, writes) }
+    }
+
+    serial.only_one_listing(rows, prefix, alone)
+  }
+
+  rows
+}
+
+spec fn visible(key: Text, records: Map<Text, Record>, writes: Map<Text, Value>) -> Value {
+  writes.get(key) else (records.get(key)?.value else :nil)
+}
+
+// Each key has to have been read or written. Those that have no record are left out.
+fn rows_at(keys: [Text], records: Map<Text, Record>, writes: Map<Text, Value>) -> List<Row> {
+  proved require keys.strictly_sorted((a, b) => a < b)
+  claim result.strictly_sorted((a, b) => a.key < b.key)
+  claim every row in result {
+    keys.has(row.key) and row.value is not :nil and row.value == visible(row.key, records, writes)
+  }
+
+  claim every key in keys {
+    visible(key, records, writes) is :nil or any row in result { row.key == key }
+  }
+
   var rows = List<Row>()
-  for key in take keys {
-    value = writes.get(key) else seen.records[key].value
+  for done, key in keys {
+    invariant rows.strictly_sorted((a, b) => a.key < b.key)
+    invariant every row in rows {
+      keys[..done].has(row.key)
+        and row.value is not :nil
+        and row.value == visible(row.key, records, writes)
+    }
+
+    invariant every each in keys[..done] {
+      visible(each, records, writes) is :nil or any row in rows { row.key == each }
+    }
+
+    value = writes.get(key) else records[key].value
     if value is not :nil { rows.push(Row { key, value }) }
   }
 
@@ -110,6 +199,10 @@ fn scan(prefix: Str, edit seen: Reads, writes: Map<Text, Value>, store: Store) -
 }
 
 fn keys_under<V>(prefix: Str, map: Map<Text, V>) -> List<Text> {
+  claim every key: Text {
+    result.has(key) == (map.has(key) and key.starts_with(prefix))
+  }
+
   var keys = List<Text>()
   for key, _ in map {
     if key.starts_with(prefix) { keys.push(key) }
@@ -118,17 +211,13 @@ fn keys_under<V>(prefix: Str, map: Map<Text, V>) -> List<Text> {
   keys
 }
 
-// True if every record that the attempt has read still has the value and version that it saw.
-pub spec fn Attempt.is_current(self, store: Store) -> Bool {
-  every key, seen in @reads.records { store.get(key) == seen }
-}
+// True if nothing that the attempt has read or scanned has changed since.
+pub spec fn Attempt.is_current(self, store: Store) -> Bool { @reads.are_current(store) }
 
-// Validates the attempt. Returns the first record that it read and that has changed since.
+// Validates the attempt. Returns a key that has changed since it was read or scanned.
 pub fn Attempt.first_conflict(self, store: Store) -> Text? {
   claim (result is none) == @is_current(store)
-  claim if result is some(key) {
-    @reads.records.get(key) is some(seen) and seen != store.get(key)
-  }
+  claim if result is some(key) { @reads.is_stale(key, store) }
 
   @reads.first_conflict(store)
 }

@@ -41,14 +41,14 @@ pub type Engine {
   queued: Deque<Transaction> = Deque(),  // They've earned a turn, and will rerun on it.
   pub readonly standings: ProofOnly<List<Standing>> = proof_only([]),  // At their ids.
 }
-  // No transaction is in two places, and none changes its call or forgets a loss.
+  // No transaction is in two places, and none changes its call or store, or forgets a loss.
   claim @standings.size == @begun and every id: Id { @places(id) <= 1 }
-  claim every id, each in @running { each.id == id and each.keeps(@standings) }
-  claim if @turn is some(holder) { holder.keeps(@standings) }
-  claim every each in @held { each.keeps(@standings) }
-  claim every each in @queued { each.keeps(@standings) }
+  claim every id, each in @running { each.id == id and each.keeps(@standings, @store) }
+  claim if @turn is some(holder) { holder.keeps(@standings, @store) }
+  claim every each in @held { each.keeps(@standings, @store) }
+  claim every each in @queued { each.keeps(@standings, @store) }
 
-  // Nothing that a protected transaction has read ever changes.
+  // Nothing that a protected transaction has read or scanned ever changes.
   claim if @turn is some(holder) { holder.attempt.is_current(@store) }
   claim every waiting in @queued { waiting.attempt.reads.is_empty() }
 
@@ -60,10 +60,11 @@ pub type Engine {
     unprotected.losses < @turn_after and unprotected.attempt.request() is :commit
   }
 
-spec fn Transaction.keeps(self, standings: [Standing]) -> Bool {
+spec fn Transaction.keeps(self, standings: [Standing], store: Store) -> Bool {
   standings.get(@id) is some(standing)
     and identical(standing.call, @attempt.call)
     and standing.losses == @losses
+    and @attempt.reads.are_of(store)
 }
 
 // The number of places that hold this transaction.
@@ -160,11 +161,9 @@ spec fn Engine.has_stale_read(self, id: Id, loss: Loss) -> Bool {
       and is_cause(loss, loser.attempt, @store))
 }
 
-// The loss names a record that the attempt read, and the last of the commits that have changed it.
+// The loss names a key that the attempt read or scanned, and the last commit that has changed it.
 spec fn is_cause(loss: Loss, attempt: Attempt, store: Store) -> Bool {
-  attempt.reads.records.get(loss.key) is some(seen)
-    and seen != store.get(loss.key)
-    and loss.changed_by == store.get(loss.key).version
+  attempt.reads.is_stale(loss.key, store) and loss.changed_by == store.get(loss.key).version
 }
 
 // A commit is of the call that began, and each loss is counted.
@@ -310,7 +309,7 @@ pub fn Engine.wake(edit self) -> Event? {
 fn Engine.conclude(edit self, take transaction: Transaction) -> Outcome {
   proved require transaction.attempt.request() is :commit | :abort(_)
   proved require @turn is none or not would_write(transaction.attempt)
-  proved require @places(transaction.id) == 0 and transaction.keeps(@standings)
+  proved require @places(transaction.id) == 0 and transaction.keeps(@standings, @store)
   proved require transaction.losses < @turn_after
     or (transaction.losses == @turn_after and transaction.attempt.is_current(@store))
 
@@ -328,7 +327,7 @@ fn Engine.conclude(edit self, take transaction: Transaction) -> Outcome {
       }
   }
 
-  // It loses only for a record that it read and that has changed, and the loss names that record.
+  // It loses only for a key that it read or scanned and that has changed, and the loss names it.
   claim (result is :lost(_)) == not (old transaction).attempt.is_current(old @store)
   claim if result is :lost(loss) {
     is_cause(loss, (old transaction).attempt, @store) and loss.count == (old transaction).losses + 1
@@ -351,7 +350,7 @@ fn Engine.conclude(edit self, take transaction: Transaction) -> Outcome {
   if attempt.request() is :abort(reason) {
     // It has been validated, so it read what it would have read alone.
     spec records = serial.run_in_order(@store.committed, @store.initial) else @store.initial
-    prove attempts.agrees(attempt.reads.records, records)
+    prove attempts.agrees(attempt.reads, records)
     return :aborted(reason)
   }
 

@@ -59,12 +59,27 @@ pub type Machine {
   rows_left: List<Row> = [],  // The next one is at the end.
 }
 
-// It won't make more reads and writes than this.
+// It won't make more reads, writes and scans than this.
 pub spec fn Machine.steps_left(self) -> Int {
   claim result >= 0
 
-  if @request is :commit | :abort(_) { 0 } else { max(@procedure.code.size - @next, 0) + 1 }
+  match @request {
+    :get(_) | :put(_, _) => @distance_to_end(@rows_left.size) + 1
+    :scan(_) => @distance_to_end(Size.max_items()) + 1 + (Size.max_items() + 2)
+    :commit | :abort(_) => 0
+  }
 }
+
+// A number whose three digits are the code that may still run, the rows left, and the code after
+// this point. A digit only rises when one before it falls.
+spec fn Machine.distance_to_end(self, rows: Int) -> Int {
+  base = Size.max_items() + 2
+  size = @procedure.code.size
+  (max(size - @passed_for_good(), 0) * base + rows) * base + max(size - @next, 0)
+}
+
+// The machine never goes back to the code before this position.
+spec fn Machine.passed_for_good(self) -> Int { min(@block_start, @next) }
 
 // Returns the call as a script would spell it.
 pub fn Call.literal(self) -> Text {
@@ -104,11 +119,19 @@ pub fn resume_scan(take machine: Machine, take rows: List<Row>) -> Machine {
 fn Machine.run(edit self) -> Request {
   claim terminates
   claim @procedure == old @procedure
-  claim if result is :get(_) | :put(_, _) { old @next < @next and old @next < @procedure.code.size }
+  claim if result is :get(_) | :put(_, _) {
+    @distance_to_end(@rows_left.size) < (old self).distance_to_end((old @rows_left).size)
+  }
+
+  claim if result is :scan(_) {
+    (old self).passed_for_good() < @passed_for_good() <= @procedure.code.size
+  }
 
   procedure = copy @procedure
   while procedure.code.get(@next) is some(instruction) {
-    decreases max(procedure.code.size - @next, 0)
+    invariant @procedure == procedure and @passed_for_good() >= (old self).passed_for_good()
+    invariant @distance_to_end(@rows_left.size) <= (old self).distance_to_end((old @rows_left).size)
+    decreases @distance_to_end(@rows_left.size)
 
     @next += 1
     request = @execute(instruction.operation) catch fault {

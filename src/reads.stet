@@ -15,20 +15,99 @@ pub type Reads {
   pub readonly scans: List<Scan> = [],
 }
 
+spec fn Reads.has_scanned(self, key: Text) -> Bool {
+  any scan in @scans { scan.covers(key) }
+}
+
+// The value that was first seen under the key, or none if no read or scan has covered it.
+pub spec fn Reads.value_of(self, key: Text) -> Value? {
+  if @records.get(key) is some(seen) { return seen.value }
+  if @has_scanned(key) { some(:nil) } else { none }
+}
+
+// True if the key was read and no longer has the value and version that were seen, or if it was
+// scanned and a later commit has written it.
+pub spec fn Reads.is_stale(self, key: Text, store: Store) -> Bool {
+  (@records.get(key) is some(seen) and seen != store.get(key))
+    or any scan in @scans { scan.covers(key) and store.get(key).version > scan.since }
+}
+
+pub spec fn Reads.are_current(self, store: Store) -> Bool {
+  every key: Text { not @is_stale(key, store) }
+}
+
+// True of reads that were made on this store, now or earlier. Whatever isn't stale is still there.
+pub spec fn Reads.are_of(self, store: Store) -> Bool {
+  (every scan in @scans { scan.since <= store.last_commit }) and every key: Text {
+    if @has_scanned(key) and not @records.has(key) {
+      store.get(key).value is :nil or @is_stale(key, store)
+    }
+  }
+}
+
+// True if `after` has all that was seen before, and is no more stale for what it has added.
+pub spec fn Reads.leads_to(self, after: Reads, store: Store) -> Bool {
+  (every key, seen in @records { after.records.get(key) == seen })
+    and @scans.is_prefix_of(after.scans)
+    and (not @are_current(store) or after.are_current(store))
+    and (not @are_of(store) or after.are_of(store))
+}
+
 pub fn Reads.new() -> Reads { Reads {} }
 
 pub fn Reads.is_empty(self) -> Bool { @records.is_empty() and @scans.is_empty() }
 
 // Reads a key. It keeps the value, or the absence, that was first seen there.
-pub fn Reads.get(edit self, key: Str, store: Store) -> Value {
+pub fn Reads.get(edit self, key: Text, store: Store) -> Value {
+  claim result == ((old self).value_of(key) else store.get(key).value)
+  claim identical(@scans, old @scans) and (old self).leads_to(self, store)
+  claim every other: Text {
+    @records.get(other)
+      == if other == key and (old self).value_of(key) is none {
+        some(store.get(key))
+      } else {
+        (old @records).get(other)
+      }
+  }
+
   if @scans.any(earlier => earlier.covers(key)) { return @records.get(key)?.value else :nil }
   @records.get_or_insert(key, store.get(key)).value
 }
 
 // Reads every key under the prefix, but for those in `skipped`.
 pub fn Reads.scan(edit self, prefix: Str, take skipped: Set<Text>, store: Store) {
+  claim (old self).leads_to(self, store)
+  claim @scans.size == (old @scans).size + 1
+    and @scans.last() is some(scan)
+    and scan.prefix == prefix
+    and identical(scan.skipped, old skipped)
+    and scan.since == store.last_commit
+  claim every key: Text {
+    @value_of(key)
+      == if (old self).value_of(key) is none
+          and key.starts_with(prefix)
+          and not (old skipped).has(key) {
+            some(store.get(key).value)
+          } else {
+            (old self).value_of(key)
+          }
+  }
+
   position = @records.size
-  for key in store.keys_under(prefix) {
+  keys = store.keys_under(prefix)
+  for done, key in keys {
+    invariant identical(@scans, old @scans)
+    invariant every other: Text {
+      @records.get(other)
+        == if (old self).value_of(other) is none
+            and keys[..done].has(other)
+            and not skipped.has(other) {
+              some(store.get(other))
+            } else {
+              (old @records).get(other)
+            }
+    }
+
     if not skipped.has(key) { _ = @get(key, store) }
   }
 
@@ -38,6 +117,8 @@ pub fn Reads.scan(edit self, prefix: Str, take skipped: Set<Text>, store: Store)
 // Returns a key that has changed since it was seen. It's from the earliest read or scan that has
 // one.
 pub fn Reads.first_conflict(self, store: Store) -> Text? {
+  claim if result is some(key) { @is_stale(key, store) } else { @are_current(store) }
+
   stale = @first_stale_record(store)
   for scan in @scans {
     if stale is some((position, _)) and position < scan.position { break }
@@ -50,6 +131,12 @@ pub fn Reads.first_conflict(self, store: Store) -> Text? {
 
 // Returns the position and the key of the first record that has changed.
 fn Reads.first_stale_record(self, store: Store) -> (Int, Text)? {
+  claim if result is some((_, key)) {
+    @records.get(key) is some(seen) and seen != store.get(key)
+  } else {
+    every key, seen in @records { store.get(key) == seen }
+  }
+
   var position = 0
   for key, seen in @records {
     if store.get(key) != seen { return (position, key) }

@@ -2,6 +2,7 @@
 import ./attempts { Attempt }
 import ./key_index { KeyIndex, Stamp }
 import ./machine { Call }
+import ./reads { Reads }
 import ./serial { Completed, aborts_alone, run_in_order, value_in }
 import ./values { Value }
 
@@ -19,10 +20,15 @@ pub type Store {
   pub readonly committed: ProofOnly<List<Completed>> = proof_only([]),
 }
   claim every _, record in @records { record.version <= @last_commit }
+  claim if @index is some(index) { mirrors(index, @records) }
   // Running the committed procedures one at a time, in commit order, gives exactly these records.
   claim run_in_order(@committed, @initial) is some(serial) and every key: Text {
     value_in(serial, key) == (@records.get(key) else Record {}).value
   }
+
+spec fn mirrors(index: KeyIndex, records: Map<Text, Record>) -> Bool {
+  every key: Text { index.get(key) == (records.get(key) else Record {}).stamp() }
+}
 
 // Opens a store on the values that commits 1 to `last_commit` left.
 pub fn Store.new(values: Map<Text, Value>, last_commit: Size, can_scan: Bool = false) -> Store {
@@ -37,6 +43,8 @@ pub fn Store.new(values: Map<Text, Value>, last_commit: Size, can_scan: Bool = f
 }
 
 fn index_of(records: Map<Text, Record>) -> KeyIndex {
+  claim mirrors(result, records)
+
   var index = KeyIndex.new()
   for key, record in records { index.put(key, record.stamp()) }
   index
@@ -45,11 +53,27 @@ fn index_of(records: Map<Text, Record>) -> KeyIndex {
 pub fn Store.get(self, key: Str) -> Record { @records.get(key) else Record {} }
 
 // Returns the keys of the records under the prefix.
-pub fn Store.keys_under(self, prefix: Str) -> List<Text> { @scan_index().existing(prefix) }
+pub fn Store.keys_under(self, prefix: Str) -> List<Text> {
+  claim every key: Text {
+    result.has(key) == (key.starts_with(prefix) and @get(key).value is not :nil)
+  }
+
+  @scan_index().existing(prefix)
+}
 
 // Returns the first key under the prefix, other than those in `skipped`, that was written after
 // commit number `since`.
 pub fn Store.first_change(self, prefix: Str, since: Size, skipped: Set<Text>) -> Text? {
+  claim if result is some(key) {
+    key.starts_with(prefix) and not skipped.has(key) and @get(key).version > since
+  }
+
+  claim every key: Text {
+    if key.starts_with(prefix) and not skipped.has(key) and @get(key).version > since {
+      result is some(first) and first <= key
+    }
+  }
+
   @scan_index().first_change(prefix, since, skipped)
 }
 
@@ -64,8 +88,8 @@ pub spec fn Store.would_abort(self, call: Call, reason: Text) -> Bool {
 
 // This is the only way to change a record.
 pub fn Store.commit(edit self, attempt: Attempt) {
-  // A transaction commits only if nothing it read has changed since it read it.
-  proved require attempt.is_current(self)
+  // A transaction commits only if nothing it read or scanned has changed since it did so.
+  proved require attempt.is_current(self) and attempt.reads.are_of(self)
   proved require attempt.request() is :commit
 
   claim @committed == old @committed + [attempt.so_far] and identical(@initial, old @initial)
@@ -81,9 +105,14 @@ pub fn Store.commit(edit self, attempt: Attempt) {
     }
   }
 
+  // So an open transaction can tell from the versions whether what it scanned is still there.
+  claim every other: Reads {
+    if other.are_of(old self) { other.are_of(self) }
+  }
+
   // What the attempt read is what it would have read alone, after all the earlier commits.
   spec before = run_in_order(@committed, @initial) else @initial
-  prove attempts.agrees(attempt.reads.records, before)
+  prove attempts.agrees(attempt.reads, before)
 
   @last_commit += 1
   install(edit @records, attempt.writes, @last_commit)
@@ -104,5 +133,14 @@ fn install(edit records: Map<Text, Record>, writes: Map<Text, Value>, version: S
 }
 
 fn note_writes(edit index: KeyIndex, writes: Map<Text, Value>, version: Size) {
+  claim every key: Text {
+    index.get(key)
+      == if writes.get(key) is some(value) {
+        Record { value, version }.stamp()
+      } else {
+        (old index).get(key)
+      }
+  }
+
   for key, value in writes { index.put(key, Stamp { version, exists: value is not :nil }) }
 }
