@@ -139,11 +139,7 @@ fn scan(prefix: Str, edit seen: Reads, writes: Map<Text, Value>, store: Store) -
     keys.has(key) == (key.starts_with(prefix) and (writes.has(key) or seen.records.has(key)))
   }
 
-  prove keys.strictly_sorted((a, b) => a < b)
   rows = rows_at(keys, seen.records, writes)
-  prove every key: Text {
-    if key.starts_with(prefix) { writes.has(key) or seen.value_of(key) is not none }
-  }
 
   prove every records: SpecMap<Text, Value> {
     every alone: SpecMap<Text, Value> {
@@ -180,15 +176,10 @@ fn rows_at(keys: [Text], records: Map<Text, Record>, writes: Map<Text, Value>) -
 
   var rows = List<Row>()
   for done, key in keys {
-    invariant rows.strictly_sorted((a, b) => a.key < b.key)
     invariant every row in rows {
       keys[..done].has(row.key)
         and row.value is not :nil
         and row.value == visible(row.key, records, writes)
-    }
-
-    invariant every each in keys[..done] {
-      visible(each, records, writes) is :nil or any row in rows { row.key == each }
     }
 
     value = writes.get(key) else records[key].value

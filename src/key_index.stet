@@ -138,8 +138,6 @@ fn may_have_before(prefix: Str, key: Str) -> Bool {
 
   prove every other: Text {
     if other.starts_with(prefix) { not other < prefix }
-  } by {
-    prefix_is_least(prefix.bytes, other.bytes)
   }
 
   prefix < key

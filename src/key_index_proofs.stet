@@ -38,13 +38,6 @@ proof fn summary_includes(tree: Tree, key: Text) {
   }
 }
 
-proof fn prefix_is_least(prefix: [u8], key: [u8]) {
-  require key.starts_with(prefix)
-  claim not key.less(prefix)
-
-  if not prefix.is_empty() { prefix_is_least(prefix[1..], key[1..]) }
-}
-
 proof fn prefix_has_no_gap(prefix: [u8], key: [u8], later: [u8]) {
   require later.starts_with(prefix), key.less(later)
   claim key.less(prefix) or key.starts_with(prefix)

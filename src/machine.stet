@@ -129,7 +129,6 @@ fn Machine.run(edit self) -> Request {
 
   procedure = copy @procedure
   while procedure.code.get(@next) is some(instruction) {
-    invariant @procedure == procedure and @passed_for_good() >= (old self).passed_for_good()
     invariant @distance_to_end(@rows_left.size) <= (old self).distance_to_end((old @rows_left).size)
     decreases @distance_to_end(@rows_left.size)
 

@@ -52,9 +52,6 @@ pub proof fn only_one_listing(rows: [Row], prefix: Text, records: SpecMap<Text, 
   require is_listing(rows, prefix, records)
   claim identical(rows, rows_under(prefix, records))
 
-  prove every row in rows { rows_under(prefix, records).has(row) }
-  prove every row in rows_under(prefix, records) { rows.has(row) }
-
   same_members_sorted(rows, rows_under(prefix, records), (a, b) => a.key < b.key)
 }
 
