@@ -23,7 +23,7 @@ are held back. The winners go into a log that survives a kill or a power cut.
 
 | Command | What it does |
 |-|-|
-| `run STORE SCRIPT` | Runs a script, or standard input for `-`. STORE is a folder, and is created if need be. `--turn-after N` sets the losses that earn a turn, and `--quiet` leaves out the begins, reads and writes. |
+| `run STORE SCRIPT` | Runs a script, or standard input for `-`. STORE is a folder, and is created if need be. `--turn-after N` sets the losses that earn a turn, and `--quiet` leaves out the begins, reads, scans and writes. |
 | `dump STORE` | Prints the records, by key. |
 | `log STORE` | Prints each commit in order, with its call and its writes. |
 
@@ -42,18 +42,41 @@ for a store that's damaged or can't be used, and 4 if output was lost. An abort 
 |-|-|
 | `proc NAME(PARAMETERS) { … }` | Defines a procedure. |
 | `begin T NAME(LITERALS)` | Begins a transaction, with the new name T. |
-| `step T`, `step T N` | Has T take one step, or N. A step is a read, a write, or the try at committing or aborting. |
+| `step T`, `step T N` | Has T take one step, or N. A step is a read, a scan, a write, or the try at committing or aborting. |
 | `commit T` | Has T take steps until it has made that try. A loser starts again, and its later steps belong to the rerun. |
 | `finish` | Steps all open transactions in rounds, oldest first, until they've ended. Every script ends this way. |
 
 A key is a text. A value is a 64-bit whole number, a `"text"`, `true`, `false` or `nil`, which is what
 a missing record reads as. The statements are `x = VALUE`, `write(KEY, VALUE)`, `delete(KEY)`,
-`abort(REASON)` and `if … { … } else if … { … } else { … }`, and `read(KEY)` is an expression. From
-loosest to tightest, the operators are `or`, `and`, `not`, the comparisons `== != < <= > >=`, `++`
+`abort(REASON)`, `if … { … } else if … { … } else { … }` and the loop below, and `read(KEY)` is an expression.
+From loosest to tightest, the operators are `or`, `and`, `not`, the comparisons `== != < <= > >=`, `++`
 (which joins texts and numbers), `+ -`, `* / %`, `??` (the first that isn't nil), and a leading `-`.
 
 A `++` whose result would have more than 1,048,576 bytes of UTF-8 aborts its transaction, with the reason
 `line N: the text is too long`. A longer literal or stored text can still be read, compared and written.
+
+## Scans
+
+`for KEY, VALUE in scan(PREFIX) { … }` runs its block once for each record whose key starts with the text
+PREFIX, in `dump`'s order. The prefix `""` matches every record. A loop can't be inside another.
+
+    proc audit() {
+      total = 0
+      for account, balance in scan("acct/") { total = total + balance }
+      write("total", total)
+    }
+
+A scan is one step, and prints a line like `check scans "acct/": 2 records`. It sees its transaction's earlier
+writes and deletes, and nothing that the block does changes what it found. It counts as a read of every key
+under the prefix that the transaction hadn't written, even one with no record. So this audit loses to a
+deposit that opens an account after its scan, and its rerun finds all 150:
+
+    $ tmp/occ run tmp/audit examples/audit.occ --quiet
+    first commits as #1
+    second commits as #2
+    check retries: "acct/cy" was changed by second in #2 (loss 1)
+    check commits as #3
+    done: 3 commits, 0 aborts, 1 retry, 0 protected turns
 
 ## Damage, backups and rescue
 
@@ -88,8 +111,12 @@ log is gone and you need a backup, or its first line is damaged. Then copy it wi
 Proved of transactions, for any procedures and any interleaving:
 - A transaction commits only if each record that it read still has the value and the version that it
   saw, and every write gives a record a version that it hasn't had in that run.
+- It also commits only if no commit since one of its scans has written a key that the scan covers. That's
+  every key under the prefix, with a record or not, that the transaction hadn't written by then.
+- While its reads and scans aren't stale, a scan finds just the records that it would find if its call ran
+  alone, in the order of their keys.
 - A transaction on its protected turn never loses or waits, and keeps the turn until it commits or aborts.
-- A transaction loses only to a change in a record that it read. The engine's answer names that record,
+- A transaction loses only to a change under a key that it read or scanned. The engine's answer names that key,
   and the number of the last commit that wrote it.
 - A transaction aborts only if its call, run alone after the commits so far, aborts with that reason.
 - No operator makes a text of more than 1,048,576 bytes, and `++` joins any two texts that fit.
@@ -97,7 +124,8 @@ Proved of transactions, for any procedures and any interleaving:
   commits is the call that it began with.
 - Every transaction ends, after no more losses than it takes to earn a turn, and a run succeeds only
   once they all have. That's unless the run is stopped, as by a failing disk or a lack of memory. It
-  rests on a procedure's jumps all going forward, which is checked at run time, as it's compiled.
+  rests on a procedure's jumps all going forward, which is checked at run time, as it's compiled. A loop
+  goes back too, but only once for each record that its scan found.
 
 Proved of the log:
 - Whenever a run prints to standard output, each of its commits so far is in the log and synced, and
@@ -114,9 +142,11 @@ Proved of the log:
 - The records that recovery builds from some commits have the last value written to each key.
 
 Where the proofs stop:
-- The serial rule uses the same interpreter on both sides, so what a statement calculates is only
-  tested. So is reading a script, and that each of its commands is carried out. Random expressions are
-  compared with a separate model.
+- The serial rule uses the same interpreter on both sides, so what a statement calculates, and that
+  a loop's block gets each record in turn, are only tested. So is reading a script, and that each of its
+  commands is carried out. Random expressions are compared with a separate model.
+- That a retry is about the earliest stale read or scan, and names a scan's first changed key, is only tested.
+  So is what a stale attempt's scans find before it loses, and that scans are quick.
 - They're about the bytes that are written and read, and not about what a crash does to a disk. That a
   reported commit survives, that a torn batch is dropped whole, and that damage is refused are only
   tested. The tests try kills, power cuts and failing disks, alone and one after another, as well as
@@ -129,4 +159,9 @@ Where the proofs stop:
   the real command and its files, and a separate model checks the lines of the run, `log` and `dump`.
 
 A million transfers, 32 at a time, take about 3 seconds and 330 MB, and add 80 MB to the log. A million
-that are all open at once on two records take 8 seconds and 1.7 GB.
+that are all open at once on two records take 9 seconds and 1.8 GB.
+
+A script that has a loop indexes the store's keys as it starts, which takes about 0.7 seconds and 100 MB for a
+million. With that many, each of these runs takes 2 to 3 seconds: 100,000 scans of ten records, one scan that
+rewrites them all, and a queue that's drained 100,000 times. A scan also looks through all that its own attempt
+has read and written, so one procedure with 10,000 loops that each rewrite ten records takes 10 seconds.

@@ -790,3 +790,19 @@ test "the README's example" with scenarios {
     expect run_command("dump bank").stdout == "\"ann\" = 35\n\"bob\" = 70\n"
   })
 }
+
+const audit_example: [u8] = embed "../examples/audit.occ"
+
+test "the README's example of a scan" with scenarios {
+  with_tool(() => {
+    expect run_command("run audit - --quiet", input: audit_example).stdout == """
+      first commits as #1
+      second commits as #2
+      check retries: "acct/cy" was changed by second in #2 (loss 1)
+      check commits as #3
+      done: 3 commits, 0 aborts, 1 retry, 0 protected turns
+
+      """
+    expect run_command("dump audit").stdout.ends_with("\n\"total\" = 150\n")
+  })
+}
