@@ -1,7 +1,11 @@
 # Notes
 
 ## Open questions
-None.
+- Is it right that a commit waits when it writes a key under a prefix that the protected transaction has
+  scanned, though the scan found no record there? The ticket on unrelated commits names only the records
+  "found by a scan". But if a new account got through during an audit, the audit would either lose on its
+  turn (rule 3) or commit a wrong total (rules 1 and 2). So that commit is held. So is one that deletes
+  such a key, since that counts as a change too.
 
 ## Rules that must always hold
 1. A transaction commits only if nothing it read has changed since it read it, and no record has appeared,
@@ -20,6 +24,8 @@ None.
 10. Kills, power cuts and failed writes or syncs, at any point and in any order, never lose such a commit
     or leave a store that's refused as damaged. That includes a store's first run, and the run that first
     protects an old one.
+11. A commit that's unrelated to the protected transaction doesn't wait for its turn to end. It's unrelated
+    if it writes and deletes no key that the protected transaction has read or scanned so far on its turn.
 
 ## Other rules that a user would notice
 - A commit that lands before a transaction reads the record is no conflict, even if it lands after the
@@ -45,8 +51,11 @@ None.
 - Scanning a few records, and validating that, stays cheap whatever else the store holds or once held.
 - A text has no escapes, and can't hold a quote or a control character.
 - Three losses earn a turn, unless `--turn-after` says otherwise.
-- A protected turn holds back every other commit that writes, whatever records it writes. A transaction
-  that only reads or scans, or that aborts, isn't held.
+- A protected turn holds back a whole commit if it writes or deletes one key that the protected transaction
+  has read or scanned so far on that turn, with a record or not. A key that the protected transaction wrote
+  before it looked there doesn't count, and nor does what the committing one only read. An abort isn't held.
+- A commit that's let through is validated at once. It may lose, and if that earns it a turn, it waits for it.
+- A held commit holds nobody else back, so later commits may overtake it, and make it lose.
 - There's one turn at a time, in the order that they were earned, and a transaction takes no steps
   while it waits for its own. When a turn ends, the commits that it held are validated in the order
   that they arrived, before the next turn starts.
