@@ -266,16 +266,18 @@ fn Engine.step_unprotected(edit self, id: Id) -> Outcome? {
   if stepping.attempt.step(@store) is some(access) { return :accessed(access) }
 
   ending = @running.swap_remove(id) else panic("it has just been found")
-  if @protected() is some(holder) and would_write(ending.attempt) {
+  if @turn is some(holder) and would_defeat(ending.attempt, holder.attempt) {
     @held.push_back(ending)
-    return :held_back(holder)
+    return :held_back(holder.id)
   }
 
   @conclude(ending)
 }
 
-fn would_write(attempt: Attempt) -> Bool {
-  attempt.request() is :commit and not attempt.writes.is_empty()
+// True if `ending` asks to commit a change that would make `other` stale. That includes one under a
+// scanned prefix where the scan found nothing.
+fn would_defeat(ending: Attempt, other: Attempt) -> Bool {
+  ending.request() is :commit and ending.writes.any((key, _) => other.reads.covers(key))
 }
 
 // Moves on one transaction that was waiting for a turn to end, or returns none if none can move.
@@ -308,7 +310,7 @@ pub fn Engine.wake(edit self) -> Event? {
 // been caused by reads that no serial run could have made.
 fn Engine.conclude(edit self, take transaction: Transaction) -> Outcome {
   proved require transaction.attempt.request() is :commit | :abort(_)
-  proved require @turn is none or not would_write(transaction.attempt)
+  proved require if @turn is some(holder) { not would_defeat(transaction.attempt, holder.attempt) }
   proved require @places(transaction.id) == 0 and transaction.keeps(@standings, @store)
   proved require transaction.losses < @turn_after
     or (transaction.losses == @turn_after and transaction.attempt.is_current(@store))

@@ -98,7 +98,7 @@ test "a turn comes with the last allowed loss, and not before" {
   expect engine.wake_all() == "0: turn"
 }
 
-test "a turn holds back rival commits, but not readers or aborts" {
+test "a turn holds back rival commits, but not unrelated ones, readers or aborts" {
   var engine = new_engine(1)
   slow = engine.begin(call_of(increment))
   engine.defeat([slow])
@@ -106,13 +106,50 @@ test "a turn holds back rival commits, but not readers or aborts" {
   _ = engine.step(slow)
 
   expect engine.run(increment) == "held by 0"
-  expect engine.run(`write("other", 1)`) == "held by 0"
-  expect engine.run(`x = read("n")`) == "commit 2"
+  expect engine.run(`write("n", 7)`) == "held by 0"
+  expect engine.run(`write("other", 1)`) == "commit 2"
+  expect engine.run(`x = read("n")`) == "commit 3"
   expect engine.run(`write("n", 9)  abort("no")`) == "abort no"
   expect engine.wake_all() == "" and engine.runnable() == [slow]
 
-  expect engine.try_commit(slow) == "commit 3"
-  expect engine.wake_all() == "2: loss 1 on n to 3, 3: commit 4, 2: turn"
+  expect engine.try_commit(slow) == "commit 4"
+  expect engine.wake_all() == "2: loss 1 on n to 4, 3: commit 5, 2: turn"
+}
+
+// Says how a rival's commit goes once a protected transaction has taken some steps of `statements`.
+// The store has a record at q/m.
+fn during_turn(statements: Str, steps: Int, rival: Str) -> Text {
+  var engine = Engine.new(Store.new(Map.of_pairs([("q/m", Value.number(1))]), 0, can_scan: true), 1)
+  slow = engine.begin(call_of(`n = read("n")  ` + statements))
+  engine.defeat([slow])
+  expect engine.wake_all() == "0: turn"
+  for _ in 0..=steps { _ = engine.step(slow) }
+
+  outcome = engine.run(rival)
+  expect engine.try_commit(slow).starts_with("commit")
+  outcome
+}
+
+const scan_q = `for k, v in scan("q/") { }  `
+
+test during_turn {
+  `x = read("q/m")`, 0, `write("q/m", 2)`                     => "commit 2"
+  `x = read("q/m")`, 1, `write("q/m", 1)`                     => "held by 0"
+  `x = read("q/m")`, 1, `write("a", 1)  delete("q/m")`        => "held by 0"
+  `x = read("q/m")`, 1, `write("q/m2", read("q/m"))`          => "commit 2"
+  `x = read("a")`, 1, `write("a", 1)`                         => "held by 0"
+  `x = read("a")`, 1, `delete("a")`                           => "held by 0"
+  `x = read("a")  write("a", 1)`, 2, `write("a", 2)`          => "held by 0"
+  `write("a", 1)  x = read("a")`, 2, `write("a", 2)`          => "commit 2"
+  scan_q, 0, `write("q/a", 1)`                                => "commit 2"
+  scan_q, 1, `delete("q/m")`                                  => "held by 0"
+  scan_q, 1, `write("q/a", 1)`                                => "held by 0"
+  scan_q, 1, `delete("q/a")`                                  => "held by 0"
+  scan_q, 1, `write("q", 1)  write("q0", 1)`                  => "commit 2"
+  scan_q, 1, scan_q + `write("a", 1)`                         => "commit 2"
+  `write("q/a", 1)  ` + scan_q, 2, `write("q/a", 2)`          => "commit 2"
+  `delete("q/m")  ` + scan_q, 2, `write("q/m", 2)`            => "commit 2"
+  scan_q + `write("q/a", 1)  ` + scan_q, 3, `write("q/a", 2)` => "held by 0"
 }
 
 test "turns go in the order that they were earned, and an abort ends one" {

@@ -82,7 +82,7 @@ fn Onlooker.follow(edit self, name: Str, news: Str, turn_after: Int) {
     "deletes" => @open[name].written[words[1].trim_chars("\"")] = none
     "commits" => {
       expect @first_stale(seen) is none and news == "commits as #{@log_lines.size + 1}"
-      expect @holder is none or @holder == name or seen.written.is_empty()
+      expect not @must_wait(name)
       @record(name, seen.job, seen.job.run_alone(edit @records) else panic("alone, it aborts"))
       @end(name)
     }
@@ -96,7 +96,7 @@ fn Onlooker.follow(edit self, name: Str, news: Str, turn_after: Int) {
       losses = seen.losses + 1
       reward = if losses == turn_after { ", which earns a protected turn" } else { "" }
       expect news == "retries: \"{key}\" was changed by {rival} (loss {losses}{reward})"
-      expect @holder != name and losses <= turn_after
+      expect @holder != name and losses <= turn_after and not @must_wait(name)
       @open[name] = Watched { job: seen.job, losses }
     }
     "starts" => {
@@ -106,9 +106,19 @@ fn Onlooker.follow(edit self, name: Str, news: Str, turn_after: Int) {
     else => {
       holder = copy @holder else panic("nobody waits unless there's a turn")
       expect holder != name
-      expect news == "is still waiting" or news == "is held back by the protected turn of {holder}"
+      if news != "is still waiting" {
+        expect news == "is held back by the protected turn of {holder}" and @must_wait(name)
+      }
     }
   }
+}
+
+// True if the transaction has written a key that another has read or scanned on its turn. No job
+// aborts after it has written.
+fn Onlooker.must_wait(self, name: Str) -> Bool {
+  holder = @holder else return false
+  holder != name
+    and @open[name].written.any((key, _) => @open[holder].looks.any(look => look.has_read(key)))
 }
 
 fn Onlooker.look(edit self, name: Str, target: Str, is_scan: Bool) {

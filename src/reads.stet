@@ -57,6 +57,11 @@ pub fn Reads.new() -> Reads { Reads {} }
 
 pub fn Reads.is_empty(self) -> Bool { @records.is_empty() and @scans.is_empty() }
 
+// True if the key has been read or scanned, whether or not it had a record.
+pub fn Reads.covers(self, key: Str) -> Bool {
+  @records.has(key) or @scans.any(scan => scan.covers(key))
+}
+
 // Reads a key. It keeps the value, or the absence, that was first seen there.
 pub fn Reads.get(edit self, key: Text, store: Store) -> Value {
   claim result == ((old self).value_of(key) else store.get(key).value)

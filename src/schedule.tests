@@ -17,6 +17,11 @@ data Watched {
   has_ended: Bool = false,
 }
 
+fn Watched.has_read(self, key: Str) -> Bool {
+  @read_keys.has(key)
+    or @scans.any(((prefix, skipped)) => key.starts_with(prefix) and not skipped.has(key))
+}
+
 // A model of the spec, which shares no code with the engine.
 data Model {
   turn_after: LossLimit,
@@ -24,6 +29,13 @@ data Model {
   records: Map<Text, Int> = Map(),
   commits: Int = 0,
   holder: Id? = none,
+}
+
+// True if the transaction has written a key that another has read or scanned on its turn. No job
+// aborts after it has written.
+fn Model.must_wait(self, id: Id) -> Bool {
+  holder = @holder else return false
+  holder != id and @watched[id].written.any(key => @watched[holder].has_read(key))
 }
 
 fn Model.check(edit self, id: Id, outcome: Outcome) {
@@ -35,7 +47,7 @@ fn Model.check(edit self, id: Id, outcome: Outcome) {
     :accessed(:scanned(prefix, _)) => @watched[id].scans.push((prefix, seen.written))
     :committed(win) => {
       expect seen.stale.is_empty() and seen.job.run_alone(edit @records) is not none
-      expect @holder is none or @holder == id or seen.written.is_empty()
+      expect not @must_wait(id)
       @commits += 1
       expect win.number == @commits and Set.of(win.writes.keys()) == seen.written
       for edit other in @watched {
@@ -49,11 +61,11 @@ fn Model.check(edit self, id: Id, outcome: Outcome) {
     }
     :aborted(_) => expect seen.stale.is_empty() and seen.job.run_alone(edit @records) is none
     :lost(loss) => {
-      expect seen.stale.has(loss.key) and @holder != id
+      expect seen.stale.has(loss.key) and @holder != id and not @must_wait(id)
       expect loss.count == seen.losses + 1 and loss.count <= @turn_after
       @watched[id] = Watched { job: seen.job, losses: loss.count }
     }
-    :held_back(holder) => expect @holder == holder and holder != id and not seen.written.is_empty()
+    :held_back(holder) => expect @holder == holder and @must_wait(id)
     :began_turn => {
       expect @holder is none and seen.losses == @turn_after
       @holder = id

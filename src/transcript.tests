@@ -57,7 +57,7 @@ test "deletes, aborts, and commands that come too late" {
 
 test "a protected turn, told quietly" {
   commands = `begin slow bump("n") step slow begin a bump("n") commit a commit slow `
-    + `begin b bump("n") commit b step b commit slow`
+    + `step slow begin b bump("n") commit b step b commit slow`
   expect transcript_of(commands, 1, is_quiet: true) == """
     a commits as #1
     slow retries: "n" was changed by a in #1 (loss 1, which earns a protected turn)
