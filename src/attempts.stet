@@ -84,6 +84,19 @@ pub fn Attempt.step(edit self, store: Store) -> Access? {
     }
   }
 
+  // A key counts as read just when the procedure has asked for it before writing it.
+  claim every key: Text {
+    (@reads.value_of(key) is not none)
+      == ((old @reads).value_of(key) is not none
+        or (asks_for((old self).request(), key) and not (old @writes).has(key)))
+  }
+
+  // It counts as written just when the procedure has written or deleted it.
+  claim every key: Text {
+    @writes.has(key)
+      == ((old @writes).has(key) or ((old self).request() is :put(written, _) and written == key))
+  }
+
   claim (old @reads).leads_to(@reads, store)
 
   match copy @machine.request {
@@ -107,6 +120,14 @@ pub fn Attempt.step(edit self, store: Store) -> Access? {
       :scanned(prefix, count)
     }
     :commit | :abort(_) => none
+  }
+}
+
+spec fn asks_for(request: Request, key: Text) -> Bool {
+  match request {
+    :get(wanted) => key == wanted
+    :scan(prefix) => key.starts_with(prefix)
+    :put(_, _) | :commit | :abort(_) => false
   }
 }
 

@@ -52,6 +52,11 @@ pub type Engine {
   claim if @turn is some(holder) { holder.attempt.is_current(@store) }
   claim every waiting in @queued { waiting.attempt.reads.is_empty() }
 
+  // No commit waits for a turn that it's unrelated to.
+  claim if @turn is some(holder) {
+    every rival in @held { holder.attempt.reads.overlap(rival.attempt.writes) }
+  }
+
   // A turn takes just so many losses, and nobody who has earned one has to run without it.
   claim if @turn is some(holder) { holder.losses == @turn_after }
   claim every waiting in @queued { waiting.losses == @turn_after }
@@ -110,6 +115,19 @@ pub spec fn Engine.is_nearer_end_than(self, before: Engine) -> Bool {
 }
 
 pub spec fn Engine.can_step(self, id: Id) -> Bool { @running.has(id) or @protected() == id }
+
+// True if the transaction isn't on a turn, and its next step is its try at committing or aborting.
+pub spec fn Engine.is_at_end(self, id: Id) -> Bool {
+  @running.get(id) is some(ending) and ending.attempt.request() is :commit | :abort(_)
+}
+
+// True if it's about to commit to a key that the protected transaction has read or scanned.
+pub spec fn Engine.is_rival(self, id: Id) -> Bool {
+  @turn is some(holder)
+    and @running.get(id) is some(ending)
+    and ending.attempt.request() is :commit
+    and holder.attempt.reads.overlap(ending.attempt.writes)
+}
 
 pub spec fn Outcome.is_ending(self) -> Bool { self is :committed(_) | :aborted(_) }
 
@@ -235,6 +253,12 @@ pub fn Engine.step(edit self, id: Id) -> Event? {
 
   claim if result is some(event) and event.outcome is :lost(loss) { loss.count <= @turn_after }
 
+  // A rival's commit is held back. Any other commit or abort is validated at once.
+  claim (result is some(event) and event.outcome is :held_back(_)) == (old self).is_rival(id)
+  claim if (old self).is_at_end(id) and not (old self).is_rival(id) {
+    result is some(event) and event.outcome is :committed(_) | :aborted(_) | :lost(_)
+  }
+
   // The engine never gives up on a transaction. Only its own procedure can abort it.
   claim if result is some(event) and event.outcome is :aborted(reason) {
     @standings.get(id) is some(standing) and @store.would_abort(standing.call, reason)
@@ -277,6 +301,8 @@ fn Engine.step_unprotected(edit self, id: Id) -> Outcome? {
 // True if `ending` asks to commit a change that would make `other` stale. That includes one under a
 // scanned prefix where the scan found nothing.
 fn would_defeat(ending: Attempt, other: Attempt) -> Bool {
+  claim result == (ending.request() is :commit and other.reads.overlap(ending.writes))
+
   ending.request() is :commit and ending.writes.any((key, _) => other.reads.covers(key))
 }
 
@@ -294,6 +320,9 @@ pub fn Engine.wake(edit self) -> Event? {
   claim if result is some(event) and event.outcome is :lost(loss) { loss.count <= @turn_after }
   claim if result is some(event) and event.outcome is :began_turn { @protected() == event.id }
   claim if result is none { @is_settled() } else { @is_nearer_end_than(old self) }
+
+  // A turn doesn't protect what was read in earlier attempts.
+  claim if old @turn is none and @turn is some(holder) { holder.attempt.reads.is_empty() }
 
   if @turn is not none { return none }
   if @held.pop_front() is some(released) {

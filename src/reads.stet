@@ -25,6 +25,11 @@ pub spec fn Reads.value_of(self, key: Text) -> Value? {
   if @has_scanned(key) { some(:nil) } else { none }
 }
 
+// True if a read or a scan has covered one of the keys that are written.
+pub spec fn Reads.overlap(self, writes: Map<Text, Value>) -> Bool {
+  any key, _ in writes { @value_of(key) is not none }
+}
+
 // True if the key was read and no longer has the value and version that were seen, or if it was
 // scanned and a later commit has written it.
 pub spec fn Reads.is_stale(self, key: Text, store: Store) -> Bool {
@@ -58,7 +63,9 @@ pub fn Reads.new() -> Reads { Reads {} }
 pub fn Reads.is_empty(self) -> Bool { @records.is_empty() and @scans.is_empty() }
 
 // True if the key has been read or scanned, whether or not it had a record.
-pub fn Reads.covers(self, key: Str) -> Bool {
+pub fn Reads.covers(self, key: Text) -> Bool {
+  claim result == (@value_of(key) is not none)
+
   @records.has(key) or @scans.any(scan => scan.covers(key))
 }
 

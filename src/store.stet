@@ -110,6 +110,14 @@ pub fn Store.commit(edit self, attempt: Attempt) {
     if other.are_of(old self) { other.are_of(self) }
   }
 
+  // A commit makes just those attempts stale that have read or scanned a key that it writes. So a
+  // turn can't safely hold back fewer commits, and needn't hold back more.
+  claim every other: Reads {
+    if other.are_of(old self) and other.are_current(old self) {
+      other.are_current(self) == not other.overlap(attempt.writes)
+    }
+  }
+
   // What the attempt read is what it would have read alone, after all the earlier commits.
   spec before = run_in_order(@committed, @initial) else @initial
   prove attempts.agrees(attempt.reads, before)
