@@ -2,8 +2,8 @@
 
 A durable record store with optimistic transactions. A script interleaves calls of small procedures,
 which take no locks and write in private. At its commit, a transaction loses if a record that it read
-has changed, and then reruns. After three losses it gets a protected turn, during which rival commits
-are held back. The winners go into a log that survives a kill or a power cut.
+has changed, and then reruns. After three losses it gets a protected turn, during which commits that
+would change what it has read are held back. The winners go into a log that survives a kill or a power cut.
 
     $ stet build -o tmp/occ
     $ tmp/occ run tmp/bank examples/bank.occ --turn-after 1 --quiet
@@ -78,6 +78,21 @@ deposit that opens an account after its scan, and its rerun finds all 150:
     check commits as #3
     done: 3 commits, 0 aborts, 1 retry, 0 protected turns
 
+## Which commits wait
+
+During a protected turn, a commit is held back if it writes or deletes a key that the protected transaction
+has read or scanned so far on that turn. One such key holds the whole commit. The key needn't have a record,
+so during an audit of `acct/`, opening an account waits too, or the audit's total would be wrong.
+
+Every other commit is validated at once, and may win or lose as usual. These never hold a commit back:
+- what the committing transaction only read
+- what the protected transaction read in earlier attempts, or has yet to read
+- a key that the protected transaction wrote before it read or scanned there, even if it then reads that back
+- other held commits, which later ones may overtake.
+
+Aborts, and transactions that write nothing, are never held. When the turn ends, the held commits are validated
+in the order that they arrived. There's one turn at a time, so a loser that earns one has to wait for it.
+
 ## Damage, backups and rescue
 
 A store has two files. commits.log has the commits, and commits.mark protects them, by recording how much
@@ -116,6 +131,9 @@ Proved of transactions, for any procedures and any interleaving:
 - While its reads and scans aren't stale, a scan finds just the records that it would find if its call ran
   alone, in the order of their keys.
 - A transaction on its protected turn never loses or waits, and keeps the turn until it commits or aborts.
+- A commit is held back just when it writes or deletes a key that the protected transaction has read or
+  scanned on its turn, before writing it. Those are exactly the commits that would make the protected
+  transaction stale if they were stored. Any other commit, and any abort, is validated at once.
 - A transaction loses only to a change under a key that it read or scanned. The engine's answer names that key,
   and the number of the last commit that wrote it.
 - A transaction aborts only if its call, run alone after the commits so far, aborts with that reason.
@@ -146,7 +164,7 @@ Where the proofs stop:
   a loop's block gets each record in turn, are only tested. So is reading a script, and that each of its
   commands is carried out. Random expressions are compared with a separate model.
 - That a retry is about the earliest stale read or scan, and names a scan's first changed key, is only tested.
-  So is what a stale attempt's scans find before it loses, and that scans are quick.
+  So is what a stale attempt's scans find before it loses, and that scans, and deciding which commits wait, are quick.
 - They're about the bytes that are written and read, and not about what a crash does to a disk. That a
   reported commit survives, that a torn batch is dropped whole, and that damage is refused are only
   tested. The tests try kills, power cuts and failing disks, alone and one after another, as well as
@@ -159,9 +177,13 @@ Where the proofs stop:
   the real command and its files, and a separate model checks the lines of the run, `log` and `dump`.
 
 A million transfers, 32 at a time, take about 3 seconds and 330 MB, and add 80 MB to the log. A million
-that are all open at once on two records take 9 seconds and 1.8 GB.
+that are all open at once on two records take 9 seconds and up to 1.8 GB.
 
 A script that has a loop indexes the store's keys as it starts, which takes about 0.7 seconds and 100 MB for a
 million. With that many, each of these runs takes 2 to 3 seconds: 100,000 scans of ten records, one scan that
 rewrites them all, and a queue that's drained 100,000 times. A scan also looks through all that its own attempt
 has read and written, so one procedure with 10,000 loops that each rewrite ten records takes 10 seconds.
+
+Deciding whether a commit waits takes, for each key that it writes, one lookup and a comparison with each prefix
+that the protected transaction has scanned. A run that writes a million records, scans them on a turn and makes
+100,000 small commits during that turn takes 3 seconds. After 10,000 separate scans, such commits take 2 seconds.
