@@ -123,58 +123,59 @@ log is gone and you need a backup, or its first line is damaged. Then copy it wi
 
 ## What's proved, and what's tested
 
-Proved of transactions, for any procedures and any interleaving:
-- A transaction commits only if each record that it read still has the value and the version that it
-  saw, and every write gives a record a version that it hasn't had in that run.
-- It also commits only if no commit since one of its scans has written a key that the scan covers. That's
-  every key under the prefix, with a record or not, that the transaction hadn't written by then.
-- While its reads and scans aren't stale, a scan finds just the records that it would find if its call ran
-  alone, in the order of their keys.
+Proved of transactions, for any procedures and any interleaving. A transaction is *stale* once a commit has
+written or deleted a key that it had read or scanned, even if the value stays the same. A scan counts for every
+key under its prefix, with a record or not, that the transaction hadn't written by then.
+- A stale transaction never commits.
+- Only a stale transaction loses. The loss names a key that made it stale, and the last commit that wrote there.
+- Until a transaction is stale, its scans find just the records that they would find if it ran alone, in the
+  order of their keys.
 - A transaction on its protected turn never loses or waits, and keeps the turn until it commits or aborts.
-- A commit is held back just when it writes or deletes a key that the protected transaction has read or
-  scanned on its turn, before writing it. Those are exactly the commits that would make the protected
-  transaction stale if they were stored. Any other commit, and any abort, is validated at once.
-- A transaction loses only to a change under a key that it read or scanned. The engine's answer names that key,
-  and the number of the last commit that wrote it.
+- A commit is held back just when it would make the protected transaction stale. That's when it writes or
+  deletes a key that the protected transaction has read or scanned on its turn, and hadn't written first.
+  Any other commit, and any abort, is validated at once.
 - A transaction aborts only if its call, run alone after the commits so far, aborts with that reason.
 - No operator makes a text of more than 1,048,576 bytes, and `++` joins any two texts that fit.
 - A transaction that has begun stays open until it commits or aborts, and does that once. What it
   commits is the call that it began with.
 - Every transaction ends, after no more losses than it takes to earn a turn, and a run succeeds only
-  once they all have. That's unless the run is stopped, as by a failing disk or a lack of memory. It
-  rests on a procedure's jumps all going forward, which is checked at run time, as it's compiled. A loop
-  goes back too, but only once for each record that its scan found.
+  once they all have. That's unless the run is stopped, as by a failing disk, a lack of memory or a crash.
+  It rests on a check, made as each procedure is compiled, that only a loop can jump back.
 
-Proved of the log:
+Proved of the log. A run writes its commits in *batches*, and *recovery* is reading the log as a command starts.
 - Whenever a run prints to standard output, each of its commits so far is in the log and synced, and
-  it has added no others. The mark has been moved past them and synced too. No batch is written until all
-  before it has been synced, and the mark only moves past a batch once that has been.
+  it has added no others.
 - At those times, running the calls that it has logged one at a time, in commit order, on the records
   that it began with, gives exactly the records that the log stores.
-- If a log begins with batches that were saved whole, recovery reads their commits back in order,
-  whatever follows them. It either fails, or has read them all and cuts off none. A log that's intact, or
-  whose last write was only cut short, gives no other commits, and is never called damaged if it has its
-  own mark or none. Recovery fails if the whole batches have fewer bytes than the mark covers. A batch with
-  a good header and anything after it is never taken for a torn end. All of this supposes that the file
-  doesn't change as it's read.
+- A batch is written only after all before it have been synced. The run updates commits.mark for a batch
+  after that batch is synced, and before it prints. What it writes in commits.mark is only tested.
+- Recovery reads back, in order, the whole batches that a log begins with, whatever follows them. It either
+  fails, or has read them all and cuts off none.
+- A log that's intact, or whose last write was only cut short, gives no other commits. It's never called
+  damaged if it has its own mark or none.
+- Recovery fails if the whole batches have fewer bytes than the mark covers. A batch with a good header and
+  anything after it is never dropped as a torn write.
 - The records that recovery builds from some commits have the last value written to each key.
+- `dump` and `log` take a lock before recovery. The rules about recovery suppose that the file doesn't change
+  as it's read.
 
-Where the proofs stop:
-- The serial rule uses the same interpreter on both sides, so what a statement calculates, and that
-  a loop's block gets each record in turn, are only tested. So is reading a script, and that each of its
-  commands is carried out. Random expressions are compared with a separate model.
-- That a retry is about the earliest stale read or scan, and names a scan's first changed key, is only tested.
-  So is what a stale attempt's scans find before it loses, and that scans, and deciding which commits wait, are quick.
-- They're about the bytes that are written and read, and not about what a crash does to a disk. That a
-  reported commit survives, that a torn batch is dropped whole, and that damage is refused are only
-  tested. The tests try kills, power cuts and failing disks, alone and one after another, as well as
-  damaged bytes, and kill the built program. That a run's copy of a log has its bytes is only tested too,
-  as are that a mark reads back as it was written, and that a log that's gone or another store's is refused.
-- `dump` and `log` are proved to take a lock before they replay the log. That commands wait for each
-  other is only tested, by pausing one at each file operation.
-- The words of the output, the names of transactions in the log, the order of turns, and the last step
-  from recovery to a run's first records or to a listing are only tested. Random interleavings go through
-  the real command and its files, and a separate model checks the lines of the run, `log` and `dump`.
+Only tested:
+- **Scripts and options.** That a script and `--turn-after` are read and obeyed, what a statement calculates,
+  and that a loop's block gets each record in turn. The proofs use the program's own interpreter to say what
+  a call does alone, so they'd share its mistakes. Random expressions are compared with a separate model.
+- **Order.** The order of turns, and of held commits when a turn ends. That a retry is about the earliest stale
+  read or scan, and names a scan's first changed key.
+- **Kills, power cuts and damage.** That a reported commit survives, that a torn batch is dropped whole, and that
+  a log is refused if it's damaged, gone or another store's. The proofs cover the bytes that are written to the
+  log and read from it, but not what a disk does with them, a run's copy of the log, or the bytes of commits.mark.
+  The tests try these faults alone and one after another, and kill the built program.
+- **Commands at the same time.** That they wait for each other, which is tested by pausing one at each file
+  operation. Nothing limits how long a run waits for the store.
+- **What you see.** The words of the output, the names of transactions in the log, what a stale transaction's
+  scans find before it loses, and that a run or a listing gets just what recovery read. Random interleavings go
+  through the real command and its files, and a separate model checks the lines of the run, `log` and `dump`.
+- **Crashes and speed.** That no script crashes the program, and that scans, and deciding which commits wait,
+  are quick.
 
 A million transfers, 32 at a time, take about 3 seconds and 330 MB, and add 80 MB to the log. A million
 that are all open at once on two records take 9 seconds and up to 1.8 GB.
