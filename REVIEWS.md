@@ -60,3 +60,55 @@ Both use this store of a million records:
   inside another, the files' modes and owners, closed and full outputs, and `dump` piped into `run`.
 - The edges of 64-bit numbers, precedence, nesting, 300,000 terms in one expression, odd Unicode, CR LF, the
   loop's words as names, and deleting a million records in one commit.
+
+## 2027-01-07, second review, at bf57794
+I looked where the review above didn't, and found one more bug, which is also about time. I found no wrong
+answer or panic, and no commit that a run reported was lost. The code hasn't changed since that review.
+
+### Bug
+**A loop that only looks at a long text pays for the text's whole length on every pass.** On the store of a
+million records above, save one text of 1 MiB, and count the records that are equal to it:
+
+    awk 'BEGIN { s = "a"; for (i = 0; i < 20; i++) s = s s
+      print "proc d() { write(\"doc\", \"" s "\") } begin t d()" }' | tmp/main run db - --quiet
+    echo 'proc p() { n = 0 for k, v in scan("r/") { if v == read("doc") { n = n + 1 } } write("n", n) }
+      begin t p()' | time tmp/main run db - --quiet
+
+- Right: a second or two. Each `v` is a number, so no comparison needs the text's bytes, and with `v == "a"`
+  the loop takes 1.3 s. README.md lets long texts be read and compared, and its costs don't mention this.
+- Seen: 202 s and 204 s, with no retry. With `d = read("doc")` before the loop and `v == d` inside it, 35 s.
+  A text of 64 KiB takes 7 s. The loop has no `++`, so check it separately from bug 2 above.
+
+### Known gaps, for the owner to decide
+- **`log` piped into commands on the same store hangs for good, once the store has grown.**
+  `tmp/main log db | { read line; tmp/main run db s.occ; cat > /dev/null; }` works with 2,000 small commits.
+  With 3,000, `log` waits for the pipe and the run waits for `log`. With `dump` in place of `log`, it works.
+  A long run piped into a loop that calls `dump` hangs too. NOTES.md does say that commands wait for each
+  other, but should one keep the store while its output goes unread?
+- **A commit that only `log` has shown can vanish unnoticed.** I killed a run between its sync of the log and
+  its write to commits.mark, and `log` then showed its commit, #2. After I cut one byte off the log, `log`
+  showed just #1 and exited with 0. The next run warned of "an unfinished write", and gave out #2 again.
+  Rule 9 allows this. But rule 5 calls that commit reported, and README.md says that damage to a reported
+  commit is refused.
+- **Many small scans beside one large scan are slow, in either order.** One procedure with 10,000 loops of
+  ten records and one of a million takes 31 s if the large one is first, and 40 s if it's last. README.md's
+  costs explain only the first.
+
+### Smaller things
+- A copy of a store made with hard links (`cp -al`) isn't a backup. A run on either folder adds its commits to both.
+- `-read("z") ?? 0` on a missing record aborts with "- needs numbers, not 0 and nil", about a 0 that the
+  minus sign was never given.
+
+### What held
+- 8,481 simulated power cuts, in 240 histories of five commands with kills and earlier cuts among them. I traced
+  the built program's file calls, and then dropped, tore or garbled what it hadn't synced. The next run always
+  worked, with every reported commit and no partial one. Ignoring the log's syncs made this check fail, as it should.
+- 40,000 mutated scripts, of which about half ran. The rest were refused with a line number and no output.
+- Single commits of 2.2 GB and 4.4 GB, which read back and took a further commit.
+- Each in under 4 s: a million held commits, a turn that rewrites a million records, a million `finish`es,
+  100,000 rivals for ten places, and 300,000 procedures, variables, arguments or `else if`s.
+- 200 runs at once on one counter, and a `dump` or a run among three loops of runs, which took at most 3 s.
+- 57 backups taken during a run as README.md says, and one store used in turn by two older versions and this one.
+- SIGINT, SIGTERM and SIGHUP while busy or waiting, a limit on file size, and kills during the log's copy,
+  whose leftover file the next run removed.
+- Odd store names and paths, scripts from pipes and links, a non-blocking output, and `#` inside a text.
