@@ -877,6 +877,28 @@ test "a run waits for a listing that has the store" with scenarios {
   })
 }
 
+test "a run doesn't wait for a listing that starts after it" with scenarios {
+  operation = each(1..=30)
+  with_tool(() => {
+    _ = run_command("run db once")
+    (_, started) = sim.pause_at_file_operation(
+      operation,
+      1m,
+      () => run_command("log db"),
+      _ => {
+        _ = start_command("run db once").wait_for_exit(1s)
+        late = start_command("dump db")
+        _ = late.wait_for_exit(1s)
+        late
+      },
+    )
+
+    late = started else return
+    expect operation < 30
+    expect late.wait_for_exit(1m) == 0 and late.stdout() == "\"n\" = 2\n"
+  })
+}
+
 test "two commands take turns on a log that has to be copied" with scenarios {
   set_time_limit(120s)
   other = each(Concurrent.run_race, :dump)
