@@ -2,7 +2,7 @@
 import codec
 import sim
 import server/scenarios {
-  CommandResult, check_all_or_nothing, check_concurrent, kill, main_host, power_loss,
+  CommandResult, HostProcess, check_all_or_nothing, check_concurrent, kill, main_host, power_loss,
   read_file_bytes, remove_file, run_command, start_command, write_file,
 }
 import ./framing
@@ -897,6 +897,60 @@ test "a run doesn't wait for a listing that starts after it" with scenarios {
     expect operation < 30
     expect late.wait_for_exit(1m) == 0 and late.stdout() == "\"n\" = 2\n"
   })
+}
+
+// A command, and how long it is until the next one starts.
+data Arrival { command: Concurrent, gap: Gap }
+type Arrivals = List<Arrival> where it.size <= 6
+
+table Gap | length: Duration {
+  brief   | 10ms
+  long    | 1500ms
+}
+
+fn Concurrent.is_listing(self) -> Bool { self is :dump | :log }
+
+// Starts each command while `holder` is stalled with the store. Only a run, or a command that has
+// a run ahead of it, may have to wait.
+fn start_behind(holder: Concurrent, arrivals: [Arrival]) -> List<HostProcess> {
+  var processes = List<HostProcess>(), has_run = not holder.is_listing()
+  for arrival in arrivals {
+    process = start_command(arrival.command.arguments)
+    has_run = has_run or not arrival.command.is_listing()
+    expect (process.wait_for_exit(arrival.gap.length) is none) == has_run
+    processes.push(process)
+  }
+
+  processes
+}
+
+// Every command has to print what it would if they ran one at a time, in the order that they
+// started. So none has waited for a later one, and a listing has each commit from before it.
+fn check_order(holder: Concurrent, arrivals: [Arrival]) {
+  with_tool(() => {
+    for store in ["db", "serial"] { _ = run_command("run {store} once") }
+    (held, started) = sim.pause_at_file_operation(
+      operation_with_store,
+      1m,
+      () => run_command(holder.arguments),
+      _ => start_behind(holder, arrivals),
+    )
+
+    expect held == run_command(holder.arguments.replace("db", "serial"))
+    for i, process in started else panic("the holder has ended before it could stall") {
+      expect process.wait_for_exit(1m) == 0
+      expect process.stdout()
+        == run_command(arrivals[i].command.arguments.replace("db", "serial")).stdout
+    }
+  })
+}
+
+// By this file operation, any command has the store, and has yet to let go of it.
+const operation_with_store = 14
+
+test "commands get the store in the order that they start" (holder: Concurrent, arrivals: Arrivals)
+    with scenarios {
+  check_order(holder, arrivals)
 }
 
 test "two commands take turns on a log that has to be copied" with scenarios {
