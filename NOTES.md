@@ -26,6 +26,8 @@
     protects an old one.
 11. A commit that's unrelated to the protected transaction doesn't wait for its turn to end. It's unrelated
     if it writes and deletes no key that the protected transaction has read or scanned so far on its turn.
+12. A command never waits for one that asked for the store after it, so none is shut out.
+13. `dump` and `log` show the store as it was at one moment, with every commit reported before they started.
 
 ## Other rules that a user would notice
 - A commit that lands before a transaction reads the record is no conflict, even if it lands after the
@@ -65,7 +67,10 @@
 - A script is checked whole before it runs, so one with a mistake changes nothing.
 - A run that's stopped, even by a closed output pipe, keeps a prefix of its commits. That may go past
   the last one that it printed. Transactions that were open are forgotten.
-- A run has the store to itself. Other runs, `dump` and `log` wait for it, and it waits for them.
+- A run asks for the store once it has read and checked its script. Two commands that ask at the same
+  moment may go in either order.
+- A command that has waited for 10 seconds says so, once, on standard error.
+- An older version of the program is kept apart from the other commands, but doesn't wait in line.
 - `dump` and `log` never change the store, so they work on a full or read-only disk. The price is rule
   5's exception.
 - `dump` and `log` first sync a log whose last run didn't finish, and exit with 3 if they can't.

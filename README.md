@@ -93,6 +93,12 @@ Every other commit is validated at once, and may win or lose as usual. These nev
 Aborts, and transactions that write nothing, are never held. When the turn ends, the held commits are validated
 in the order that they arrived. There's one turn at a time, so a loser that earns one has to wait for it.
 
+## Commands at the same time
+
+Commands get a store in the order that they ask for it. A run has it to itself, so it waits for the commands that
+were already using it or waiting for it. `dump` and `log` overlap each other, and wait only for earlier runs.
+A command that's suspended, as by Ctrl-Z, keeps the store or its place in line.
+
 ## Damage, backups and rescue
 
 A store has two files. commits.log has the commits, and commits.mark protects them, by recording how much
@@ -170,7 +176,8 @@ Only tested:
   log and read from it, but not what a disk does with them, a run's copy of the log, or the bytes of commits.mark.
   The tests try these faults alone and one after another, and kill the built program.
 - **Commands at the same time.** That they wait for each other, which is tested by pausing one at each file
-  operation. Nothing limits how long a run waits for the store.
+  operation, and that they go in order, which is tested with random lines of commands and with loops of the
+  built program.
 - **What you see.** The words of the output, the names of transactions in the log, what a stale transaction's
   scans find before it loses, and that a run or a listing gets just what recovery read. Random interleavings go
   through the real command and its files, and a separate model checks the lines of the run, `log` and `dump`.

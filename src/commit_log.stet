@@ -8,6 +8,7 @@ import io
 import ./framing { Damaged }
 import ./marks { Mark, MarkFile }
 import ./values { Value }
+import ./waiting_line { Place }
 
 const file_name = "commits.log"
 const signature = "occ log 1\n"
@@ -101,7 +102,7 @@ fn check_not_lost(folder: Path) {
   if marks.exists(folder) and not io.exists("{folder}/{file_name}") { fail Damaged { offset: 0 } }
 }
 
-// Passes on each commit, without changing the store. It waits for any run to end.
+// Passes on each commit, without changing the store. It waits for the runs that came before it.
 pub fn read<E>(folder: Path, visit: fn(Commit) fails E) {
   claim before replay(_, mark, _) { last marks.read returned found and found == mark } except [
     visit,
@@ -113,6 +114,7 @@ pub fn read<E>(folder: Path, visit: fn(Commit) fails E) {
   } except [visit]
 
   path: Path = "{folder}/{file_name}"
+  _place = waiting_line.wait(folder, :reading) catch e { fail io.error(path, e.reason) }
 
   // A run that's opening the store may replace the log, and the old one would fall behind the mark.
   _opening = io.lock("{folder}/", shared: true) catch e { fail io.error(path, e.reason) }
@@ -134,6 +136,7 @@ pub fn read<E>(folder: Path, visit: fn(Commit) fails E) {
 pub program_only unique type Writer {
   file: io.Appender,
   mark_file: MarkFile,
+  place: Place,
   first_mark: ProofOnly<Mark>,
   pub readonly unsaved: List<u8> = [],
   pub readonly discarded_bytes: Size,  // The size of the torn end that was cut off.
@@ -190,6 +193,7 @@ pub fn open(folder: Path, visit: fn(Commit)) -> Writer {
 
   path: Path = "{folder}/{file_name}"
   io.make_folders(folder)
+  place = waiting_line.wait(folder, :running)
   _opening = io.lock("{folder}/")  // No other run may come between the copy and its use.
   check_not_lost(folder)
   if not io.exists(path) {
@@ -216,11 +220,11 @@ pub fn open(folder: Path, visit: fn(Commit)) -> Writer {
   mark_file = marks.create(folder, end.mark)
   first_mark: ProofOnly<Mark> = proof_only(end.mark)
   if not is_sealed or discarded_bytes > 0 {
-    return Writer { file, mark_file, first_mark, discarded_bytes }
+    return Writer { file, mark_file, place, first_mark, discarded_bytes }
   }
 
   rewrite_seal(edit file)
-  Writer { file, mark_file, first_mark, discarded_bytes, saved: proof_only([[]]) }
+  Writer { file, mark_file, place, first_mark, discarded_bytes, saved: proof_only([[]]) }
 }
 
 // All that's before a seal was synced, but the seal's own sync may have failed.

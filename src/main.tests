@@ -903,9 +903,10 @@ test "a run doesn't wait for a listing that starts after it" with scenarios {
 data Arrival { command: Concurrent, gap: Gap }
 type Arrivals = List<Arrival> where it.size <= 6
 
-table Gap | length: Duration {
-  brief   | 10ms
-  long    | 1500ms
+table Gap     | length: Duration {
+  brief       | 10ms
+  long        | 1500ms
+  past_notice | 11s
 }
 
 fn Concurrent.is_listing(self) -> Bool { self is :dump | :log }
@@ -931,7 +932,7 @@ fn check_order(holder: Concurrent, arrivals: [Arrival]) {
     for store in ["db", "serial"] { _ = run_command("run {store} once") }
     (held, started) = sim.pause_at_file_operation(
       operation_with_store,
-      1m,
+      2m,
       () => run_command(holder.arguments),
       _ => start_behind(holder, arrivals),
     )
@@ -946,11 +947,37 @@ fn check_order(holder: Concurrent, arrivals: [Arrival]) {
 }
 
 // By this file operation, any command has the store, and has yet to let go of it.
-const operation_with_store = 14
+const operation_with_store = 16
 
 test "commands get the store in the order that they start" (holder: Concurrent, arrivals: Arrivals)
     with scenarios {
   check_order(holder, arrivals)
+}
+
+test "a long line keeps its order" with scenarios {
+  arrivals =
+    List.filled_by(40, i => Arrival { command: Concurrent.all[i * i % 7 % 4], gap: :brief })
+  check_order(:log, arrivals)
+}
+
+test "a long wait is reported once, and a command that's killed leaves the line" with scenarios {
+  with_tool(() => {
+    _ = run_command("run db once")
+    _ = sim.pause_at_file_operation(
+      operation_with_store,
+      1m,
+      () => run_command("log db"),
+      _ => {
+        run = start_command("run db once")
+        expect run.wait_for_exit(1s) is none
+        dump = start_command("dump db")
+        expect dump.wait_for_exit(30s) is none
+        run.signal(:kill)
+        expect dump.wait_for_exit(1s) == 0 and dump.stdout() == "\"n\" = 1\n"
+        expect dump.stderr() == "occ: waiting for other commands to finish with the store\n"
+      },
+    )
+  })
 }
 
 test "two commands take turns on a log that has to be copied" with scenarios {
