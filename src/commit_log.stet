@@ -103,7 +103,8 @@ fn check_not_lost(folder: Path) {
 }
 
 // Passes on each commit, without changing the store. It waits for the runs that came before it.
-pub fn read<E>(folder: Path, visit: fn(Commit) fails E) {
+// Later runs wait for it, so `visit` mustn't wait for anything, such as a reader of its output.
+pub fn read<E>(folder: Path, visit: nonblocking fn(Commit) fails E) {
   claim before replay(_, mark, _) { last marks.read returned found and found == mark } except [
     visit,
   ]
