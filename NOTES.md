@@ -28,6 +28,8 @@
     if it writes and deletes no key that the protected transaction has read or scanned so far on its turn.
 12. A command never waits for one that asked for the store after it, so none is shut out.
 13. `dump` and `log` show the store as it was at one moment, with every commit reported before they started.
+14. No `dump` or `log` keeps a run waiting for longer than it takes to read the store, however many follow it
+    and however slowly its output is read.
 
 ## Other rules that a user would notice
 - A commit that lands before a transaction reads the record is no conflict, even if it lands after the

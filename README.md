@@ -99,6 +99,10 @@ Commands get a store in the order that they ask for it. A run has it to itself, 
 were already using it or waiting for it. `dump` and `log` overlap each other, and wait only for earlier runs.
 A command that's suspended, as by Ctrl-Z, keeps the store or its place in line.
 
+`dump` and `log` read the whole store and let go of it before they print, so they can be left in a pager, or piped
+into a run. For that, `log` keeps its output in memory: a million small commits print 50 MB, and take 80 MB.
+**A run whose own output goes unread still keeps the store,** so don't pipe a run into commands on the same store.
+
 ## Damage, backups and rescue
 
 A store has two files. commits.log has the commits, and commits.mark protects them, by recording how much
@@ -177,7 +181,7 @@ Only tested:
   The tests try these faults alone and one after another, and kill the built program.
 - **Commands at the same time.** That they wait for each other, which is tested by pausing one at each file
   operation, and that they go in order, which is tested with random lines of commands and with loops of the
-  built program.
+  built program. So is a listing whose output goes unread.
 - **What you see.** The words of the output, the names of transactions in the log, what a stale transaction's
   scans find before it loses, and that a run or a listing gets just what recovery read. Random interleavings go
   through the real command and its files, and a separate model checks the lines of the run, `log` and `dump`.

@@ -14,15 +14,23 @@ pub fn print_records(folder: Path) {
   out.print()
 }
 
-// Prints each commit, in order.
+// Prints each commit, in order. The lines are kept until it has let go of the store.
 pub fn print_commits(folder: Path) {
-  var out = Output {}
+  var full = List<Output>(), out = Output {}
   commit_log.read(folder, commit => {
     out.text.add(describe(commit))
-    out.print_if_full()
-  })
+    if out.is_full() { full.push(replace(edit out, Output {})) }
+  }) catch e {
+    print_all(full)  // A damaged log may still show some of its commits.
+    fail e
+  }
 
+  print_all(full)
   out.print()
+}
+
+fn print_all(take pieces: List<Output>) {
+  for edit piece in pieces { piece.print() }
 }
 
 fn describe(commit: Commit) -> Text {

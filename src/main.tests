@@ -691,6 +691,19 @@ test "a log whose last 7 runs were zeroed is refused, and the first 8 can be sav
   })
 }
 
+test "log shows a long commit from before the damage" with scenarios {
+  with_tool(() => {
+    _ = run_command("run db - -q", input: grow() + `begin g grow("a", "")`)
+    (kept, shown) = (log_bytes(), run_command("log db").stdout)
+    _ = run_command("run db once")
+    write_file("db/commits.log", kept)
+    expect run_command("log db") == CommandResult {
+      ..refusal(3, "the store's log is damaged at byte {kept.size}"),
+      stdout: shown,
+    }
+  })
+}
+
 test "a run protects a lone log, which is then refused if it's cut or gone" with scenarios {
   with_tool(() => {
     write_file("db/commits.log", "occ log 1\nabc")

@@ -12,6 +12,8 @@ pub fn Output.print(edit self) {
   @text.clear()
 }
 
+pub fn Output.is_full(self) -> Bool { @text.size >= piece_size }
+
 pub fn Output.print_if_full(edit self) {
-  if @text.size >= piece_size { @print() }
+  if @is_full() { @print() }
 }
