@@ -1,0 +1,27 @@
+#!/bin/sh
+# Loops with texts, on a million records. Each takes about as long as one with numbers, and would
+# take 20 times that or more if each pass paid for the whole of a long text.
+set -eu
+
+awk 'BEGIN {
+  printf "proc fill(group) {"
+  for (i = 0; i < 10; i++) printf " write(\"r/\" ++ group ++ \"%d\", 1)", i
+  print " }"
+  for (i = 100000; i < 200000; i++) print "begin t" i " fill(" i ") commit t" i
+}' | "$PROGRAM" run db - --quiet > /dev/null
+
+# Runs a procedure that has these statements, and has to abort with this reason.
+check() {
+  echo "proc p() { $1 } begin t p()" | timeout "$limit" "$PROGRAM" run db - --quiet > out ||
+    { echo "too slow, or failed: $1" | cut -c 1-200; exit 1; }
+  test "$(head -n 1 out)" = "t aborts: $2"
+}
+
+# The limit goes by the machine's speed, and leaves room for its load to change.
+limit=120
+started=$(date +%s)
+check 's = 0 for k, v in scan("r/") { s = s + v } abort("" ++ s)' 1000000
+limit=$((5 * ($(date +%s) - started + 1)))
+
+ones=$(head -c 1000000 /dev/zero | tr '\0' 1)
+check 's = "" for k, v in scan("r/") { s = s ++ v } abort(s)' "$ones"
