@@ -7,6 +7,7 @@ import ./values { Value }
 
 type Expression =
   | literal(Value)
+  | variable(Size)
   | negative(Expression)
   | opposite(Expression)
   | binary(Text, Expression, Expression)
@@ -26,6 +27,7 @@ table tightness_of(symbol: Str) -> Int {
 fn Expression.spelled(self, place: Int) -> Text {
   (tightness, text) = match self {
     :literal(value) => (8, value.literal())
+    :variable(number) => (8, "x{number}")
     :negative(inner) => (8, "- {inner.spelled(8)}")
     :opposite(inner) => (2, "not {inner.spelled(2)}")
     :binary(symbol, left, right) => {
@@ -40,23 +42,27 @@ fn Expression.spelled(self, place: Int) -> Text {
 }
 
 // Returns none if it aborts.
-fn Expression.value(self) -> Value? {
+fn Expression.value(self, variables: [Value]) -> Value? {
   match self {
     :literal(value) => value
-    :negative(inner) => combined("-", :number(0), try inner.value())
-    :opposite(inner) => :truth(not (try inner.truth()))
-    :binary("or", left, right) => :truth((try left.truth()) or (try right.truth()))
-    :binary("and", left, right) => :truth((try left.truth()) and (try right.truth()))
+    :variable(number) => variables[number]
+    :negative(inner) => combined("-", :number(0), try inner.value(variables))
+    :opposite(inner) => :truth(not (try inner.truth(variables)))
+    :binary("or", left, right) =>
+      :truth((try left.truth(variables)) or (try right.truth(variables)))
+    :binary("and", left, right) =>
+      :truth((try left.truth(variables)) and (try right.truth(variables)))
     :binary("??", left, right) => {
-      first = try left.value()
-      if first is :nil { right.value() } else { first }
+      first = try left.value(variables)
+      if first is :nil { right.value(variables) } else { first }
     }
-    :binary(symbol, left, right) => combined(symbol, try left.value(), try right.value())
+    :binary(symbol, left, right) =>
+      combined(symbol, try left.value(variables), try right.value(variables))
   }
 }
 
-fn Expression.truth(self) -> Bool? {
-  :truth(truth) = try @value() else return none
+fn Expression.truth(self, variables: [Value]) -> Bool? {
+  :truth(truth) = try @value(variables) else return none
   truth
 }
 
@@ -126,10 +132,46 @@ test "any expression has the value that the README gives it" (seed: u64, kind: K
     expression = draw(edit rng, kind, 4)
     text = expression.spelled(0)
     request = machine.start(call_of("write(\"k\", {text})")).request
-    if expression.value() is some(value) {
+    if expression.value([]) is some(value) {
       expect (text, request) == (text, :put("k", value))
     } else {
       expect (text, request) is (_, :abort(_))
     }
+  }
+}
+
+// Joins and fallbacks of three variables, which it may name any number of times.
+fn draw_join(edit rng: Rng, depth: Int) -> Expression {
+  choice = rng.below(if depth == 0 { 3 } else { 7 })
+  if choice == 0 {
+    return :literal(draw_literal(edit rng, pick(edit rng, [Kind.text, :number])))
+  }
+
+  if choice < 3 { return :variable(rng.below(3)) }
+  first = draw_join(edit rng, depth - 1)
+  :binary(if choice == 3 { "??" } else { "++" }, first, draw_join(edit rng, depth - 1))
+}
+
+test "a statement changes just the variable that it sets" (seed: u64) {
+  var rng = random.new(seed)
+  for _ in 0..20 {
+    var variables: List<Value> = [:text("a"), :text("b"), :nil]
+    var statements = `x0 = "a"  x1 = "b"  x2 = nil`, written = List<Value>()
+    for _ in 0..4 {
+      (target, expression) = (rng.below(3), draw_join(edit rng, 2))
+      value = expression.value(variables) else continue
+      variables[target] = value
+      statements.add("  x{target} = {expression.spelled(0)}")
+      statements.add(`  write("k", x0)  write("k", x1)  write("k", x2)`)
+      written.extend(variables)
+    }
+
+    var running = machine.start(call_of(statements)), found = List<Value>()
+    while running.request is :put(_, value) {
+      found.push(value)
+      running = machine.resume(running, :nil)
+    }
+
+    expect (statements, found) == (statements, written)
   }
 }

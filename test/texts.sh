@@ -24,4 +24,20 @@ check 's = 0 for k, v in scan("r/") { s = s + v } abort("" ++ s)' 1000000
 limit=$((5 * ($(date +%s) - started + 1)))
 
 ones=$(head -c 1000000 /dev/zero | tr '\0' 1)
-check 's = "" for k, v in scan("r/") { s = s ++ v } abort(s)' "$ones"
+
+# However a variable got its text, and however a statement spells adding to its end.
+for start in 's = ""' 't = "" s = t' 'write("w", "") s = read("w")'; do
+  check "$start"' for k, v in scan("r/") { s = s ++ v } abort(s)' "$ones"
+done
+
+for addition in \
+  's = s ++ "" ++ v ++ ""' \
+  's = (s ++ v) ++ ""' \
+  's = s ++ ("" ++ v)' \
+  's = s ?? "" ++ v' \
+  's = s ++ read(k)' \
+  's = s ++ v  t = t ++ v' \
+  'if v == 0 { s = "" } else { s = s ++ v }'
+do
+  check 's = "" t = "" for k, v in scan("r/") { '"$addition"' } abort(s)' "$ones"
+done
