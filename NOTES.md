@@ -30,6 +30,7 @@
 13. `dump` and `log` show the store as it was at one moment, with every commit reported before they started.
 14. No `dump` or `log` keeps a run waiting for longer than it takes to read the store, however many follow it
     and however slowly its output is read.
+15. Joining onto a text never changes another variable, a record or a rerun's arguments.
 
 ## Other rules that a user would notice
 - A commit that lands before a transaction reads the record is no conflict, even if it lands after the

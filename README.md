@@ -196,6 +196,10 @@ million. With that many, each of these runs takes 2 to 3 seconds: 100,000 scans 
 rewrites them all, and a queue that's drained 100,000 times. A scan also looks through all that its own attempt
 has read and written, so one procedure with 10,000 loops that each rewrite ten records takes 10 seconds.
 
+Adding to the end of a variable's text, as in `s = s ++ k ++ ","`, takes about as long as adding numbers. Other
+joins copy the whole text, so they're slow in a long loop: adding at the front, `t = s ++ k`, `read("list") ++ k`,
+and a statement that names `s` again after the first `++`.
+
 Deciding whether a commit waits takes, for each key that it writes, one lookup and a comparison with each prefix
 that the protected transaction has scanned. A run that writes a million records, scans them on a turn and makes
 100,000 small commits during that turn takes 3 seconds. After 10,000 separate scans, such commits take 2 seconds.

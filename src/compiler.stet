@@ -77,9 +77,22 @@ fn Compiler.statement(edit self, edit input: Scanner) {
     // `for` isn't reserved, since older scripts may have a variable of that name.
     if name == "for" and input.skip_to_token() != '=' { return @scan_loop(edit input, start) }
     input.expect_token("=")
-    @expression(edit input)
-    @emit(:store(@variable(name)), start)
+    @assignment(edit input, name, start)
   }
+}
+
+// Compiles what follows `name =`. The old value is moved out at its last use, so that `s = s ++ v`
+// can add to the text in place. An expression only jumps forward, so nothing sees the nil that's
+// left.
+fn Compiler.assignment(edit self, edit input: Scanner, name: Str, start: Size) {
+  first = @code.size
+  @expression(edit input)
+  variable = @variable(name)
+  if @code[first..].find_last_where(each => each.operation == :load(variable)) is some(last_use) {
+    @code[first + last_use].operation = :move(variable)
+  }
+
+  @emit(:store(variable), start)
 }
 
 // Compiles what follows an `if`, with each `else if` and any `else`.

@@ -8,6 +8,7 @@ import ./values { Fault, Operator, Value }
 pub type Operation =
   | push(Value)
   | load(Size)
+  | move(Size)  // Loads a variable that's about to be set, and leaves it nil.
   | store(Size)
   | apply(Operator)
   | invert
@@ -147,6 +148,7 @@ fn Machine.execute(edit self, operation: Operation) -> Request? {
   match operation {
     :push(value) => @stack.push(value)
     :load(variable) => @stack.push(@variables[variable])
+    :move(variable) => @stack.push(replace(edit @variables[variable], :nil))
     :store(variable) => @variables[variable] = @pop()
     :apply(operator) => {
       right = @pop()

@@ -144,6 +144,46 @@ test "a longer literal can still be written, read and compared" with scenarios {
   })
 }
 
+test "joining changes no other variable, no record and no rerun's argument" with scenarios {
+  script = """
+    proc open() \{ write("k/a", 1) write("k/b", 2) write("base", "x") }
+    proc put(key, value) \{ write(key, value) }
+    proc list(s) \{
+      b = read("base")
+      for k, v in scan("k/") \{
+        before = s
+        s = s ++ v
+        b = b ++ v
+        write("at/" ++ v, s)
+      }
+      s = s ++ "-" ++ s
+      write("out", s ++ " " ++ before ++ " " ++ b ++ " " ++ read("base"))
+    }
+    begin o open()  commit o
+    begin t list("s")  step t 4
+    begin r put("k/c", 3)  commit r
+    """
+  with_tool(() => {
+    expect run_command("run db - --quiet", input: script) == CommandResult {
+      stdout: """
+        o commits as #1
+        r commits as #2
+        t retries: "k/c" was changed by r in #2 (loss 1)
+        t commits as #3
+        done: 3 commits, 0 aborts, 1 retry, 0 protected turns
+
+        """,
+    }
+
+    expect run_command("log db").stdout == """
+      #1 o open(): "k/a" = 1, "k/b" = 2, "base" = "x"
+      #2 r put("k/c", 3): "k/c" = 3
+      #3 t list("s"): "at/1" = "s1", "at/2" = "s12", "at/3" = "s123", "out" = "s123-s123 s12 x123 x"
+
+      """
+  })
+}
+
 test "a loop goes in key order, through what was there at its scan" with scenarios {
   audit = """
     proc open() \{

@@ -33,10 +33,10 @@ pub fn Value.literal(self) -> Text {
   }
 }
 
-pub fn Operator.apply(self, left: Value, right: Value) -> Value {
+pub fn Operator.apply(self, take left: Value, right: Value) -> Value {
   // No calculation makes a text of over 1,048,576 bytes, and two texts that fit are always joined.
   claim if succeeds and result is :text(text) { text.size <= 1_048_576 }
-  claim if self is :join and left is :text(a) and right is :text(b) {
+  claim if self is :join and old left is :text(a) and right is :text(b) {
     if a.size + b.size <= 1_048_576 {
       succeeds and result is :text(text) and text.bytes == a.bytes + b.bytes
     }
@@ -77,13 +77,14 @@ fn divisor(number: Int) -> Int {
 
 fn joined(take left: Text, right: Str) -> Text {
   if left.size + right.size > max_joined_bytes { fail Fault { reason: "the text is too long" } }
-  left + right
+  left.add(right)
+  left
 }
 
-fn joinable(value: Value) -> Text {
-  match value {
+fn joinable(take value: Value) -> Text {
+  match take value {
     :text(text) => text
     :number(number) => "{number}"
-    :nil | :truth(_) => fail Fault { reason: "++ needs texts or numbers, not {value.literal()}" }
+    other => fail Fault { reason: "++ needs texts or numbers, not {other.literal()}" }
   }
 }

@@ -41,3 +41,24 @@ for addition in \
 do
   check 's = "" t = "" for k, v in scan("r/") { '"$addition"' } abort(s)' "$ones"
 done
+
+# On a new store of 100,000 records, a list of the keys is right, and is still limited.
+rm -r db
+awk 'BEGIN {
+  print "proc seed() { write(\"r/\", 0) }"
+  printf "proc grow() { for k, v in scan(\"r/\") { delete(k)"
+  for (i = 0; i < 10; i++) printf " write(k ++ %d, v * 10 + %d)", i, i
+  print " } }"
+  print "begin g0 seed() commit g0"
+  for (i = 1; i <= 5; i++) print "begin g" i " grow() commit g" i
+  print "proc list() { s = \"\" for k, v in scan(\"r/\") { s = s ++ k ++ \",\" } write(\"list\", s) }"
+  print "begin t list()"
+}' | timeout "$limit" "$PROGRAM" run db - --quiet > out
+test "$(tail -n 1 out)" = "done: 7 commits, 0 aborts, 0 retries, 0 protected turns"
+
+check 'abort(read("list"))' "$(awk 'BEGIN { for (i = 0; i < 100000; i++) printf "r/%05d,", i }')"
+check 'low = "" high = ""
+  for k, v in scan("r/") { if v < 50000 { low = low ++ k ++ "," } else { high = high ++ k ++ "," } }
+  if low ++ high == read("list") { abort("the same") }' "the same"
+check 's = ""
+  for k, v in scan("r/") { s = s ++ k ++ " -- " }' "line 2: the text is too long"
