@@ -42,6 +42,10 @@ do
   check 's = "" t = "" for k, v in scan("r/") { '"$addition"' } abort(s)' "$ones"
 done
 
+long=$(head -c 1048576 /dev/zero | tr '\0' a)
+echo "proc p() { write(\"doc\", \"$long\") } begin t p()" | "$PROGRAM" run db - --quiet > out
+check 'n = 0 for k, v in scan("r/") { if v == read("doc") { n = n + 1 } } abort("" ++ n)' 0
+
 # On a new store of 100,000 records, a list of the keys is right, and is still limited.
 rm -r db
 awk 'BEGIN {
