@@ -50,7 +50,12 @@ fn index_of(records: Map<Text, Record>) -> KeyIndex {
   index
 }
 
-pub fn Store.get(self, key: Str) -> Record { @records.get(key) else Record {} }
+pub fn Store.get(self, key: Str) -> Record {
+  // Values are passed on all the time, so a copy of one mustn't cost the length of its text.
+  claim never allocates
+
+  @records.get(key) else Record {}
+}
 
 // Returns the keys of the records under the prefix.
 pub fn Store.keys_under(self, prefix: Str) -> List<Text> {

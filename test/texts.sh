@@ -10,9 +10,10 @@ awk 'BEGIN {
   for (i = 100000; i < 200000; i++) print "begin t" i " fill(" i ") commit t" i
 }' | "$PROGRAM" run db - --quiet > /dev/null
 
-# Runs a procedure that has these statements, and has to abort with this reason.
+# Runs a procedure that has these statements, and has to abort with this reason. A third word is
+# the text that it gets as `given`.
 check() {
-  echo "proc p() { $1 } begin t p()" | timeout "$limit" "$PROGRAM" run db - --quiet > out ||
+  echo "proc p(given) { $1 } begin t p(\"${3-}\")" | timeout "$limit" "$PROGRAM" run db - --quiet > out ||
     { echo "too slow, or failed: $1" | cut -c 1-200; exit 1; }
   test "$(head -n 1 out)" = "t aborts: $2"
 }
@@ -44,7 +45,26 @@ done
 
 long=$(head -c 1048576 /dev/zero | tr '\0' a)
 echo "proc p() { write(\"doc\", \"$long\") } begin t p()" | "$PROGRAM" run db - --quiet > out
+
+# Wherever a long text comes from, a loop can compare it, pass it on and write it at no cost.
+for source in 'read("doc")' d given "\"$long\"" 'read("own")' scanned joined; do
+  check '
+    d = read("doc")  write("own", d)  joined = d ++ ""  n = 0
+    for name, scanned in scan("doc") { }
+    for k, v in scan("r/") {
+      x = '"$source"'
+      y = nil ?? x ?? 0
+      write("copy", y)
+      if v == x or x == "a" or k == y or x != y { n = n + 1 }
+    }
+    abort("" ++ n)' 0 "$long"
+done
+
 check 'n = 0 for k, v in scan("r/") { if v == read("doc") { n = n + 1 } } abort("" ++ n)' 0
+
+# So a loop can also look at the text that it's building.
+check 's = "" for k, v in scan("r/") { if s == "" { s = "" ++ v } else { s = s ++ v } } abort(s)' \
+  "$ones"
 
 # On a new store of 100,000 records, a list of the keys is right, and is still limited.
 rm -r db
@@ -66,3 +86,10 @@ check 'low = "" high = ""
   if low ++ high == read("list") { abort("the same") }' "the same"
 check 's = ""
   for k, v in scan("r/") { s = s ++ k ++ " -- " }' "line 2: the text is too long"
+
+# One record is equal to the long text, and another starts like it.
+echo "proc p(s) { write(\"doc\", s) write(\"r/00007\", s) write(\"r/00008\", \"a\") }
+  begin t p(\"$long\")" | "$PROGRAM" run db - --quiet > out
+check 'n = 0 m = 0 d = read("doc")
+  for k, v in scan("r/") { if v == read("doc") { n = n + 1 } if v != d { m = m + 1 } }
+  abort(n ++ " equal, " ++ m ++ " not")' "1 equal, 99999 not"
