@@ -196,9 +196,12 @@ million. With that many, each of these runs takes 2 to 3 seconds: 100,000 scans 
 rewrites them all, and a queue that's drained 100,000 times. A scan also looks through all that its own attempt
 has read and written, so one procedure with 10,000 loops that each rewrite ten records takes 10 seconds.
 
-Adding to the end of a variable's text, as in `s = s ++ k ++ ","`, takes about as long as adding numbers. Other
-joins copy the whole text, so they're slow in a long loop: adding at the front, `t = s ++ k`, `read("list") ++ k`,
-and a statement that names `s` again after the first `++`.
+A text isn't copied when it's read, assigned or written, and adding to the end of a variable's text, as in
+`s = s ++ k ++ ","`, takes about as long as adding numbers. A loop that does those a million times takes 2 seconds.
+These do cost a text's whole length each time, which can be a minute for a million passes:
+- any other join, such as `s = k ++ s`, `t = s ++ k` or `read("list") ++ k`, or one that names `s` twice
+- the first addition to a text after it has been put in another variable or a record, which keeps the old one
+- using it as a key, or comparing it with a separate text of the same length that starts the same way.
 
 Deciding whether a commit waits takes, for each key that it writes, one lookup and a comparison with each prefix
 that the protected transaction has scanned. A run that writes a million records, scans them on a turn and makes

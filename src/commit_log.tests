@@ -34,9 +34,9 @@ test "recovery keeps the last write of each record, and drops those that were re
   var recovered = Recovered {}
   recovered.apply(commit_of(1, "a", :number(1)))
   recovered.apply(commit_of(2, "b", :number(2)))
-  recovered.apply(commit_of(3, "b", :text("")))
+  recovered.apply(commit_of(3, "b", Value.of_text("")))
   recovered.apply(commit_of(4, "a", :nil))
-  expect recovered.values == Map.of_pairs([("b", Value.text(""))]) and recovered.last_commit == 4
+  expect recovered.values == Map.of_pairs([("b", Value.of_text(""))]) and recovered.last_commit == 4
 }
 
 test "a torn batch is dropped whole, and the next one takes its place" {
@@ -53,7 +53,7 @@ test "a torn batch is dropped whole, and the next one takes its place" {
 }
 
 test "a killed run, another run and then a power cut leave a log that can be read" {
-  wide: Value = :text("w".repeat(2000))  // It spans several sectors, which can be lost one by one.
+  wide = Value.of_text("w".repeat(2000))  // It spans several sectors, which can be lost one by one.
   save_batch([commit_of(1)], is_sealed: true)
   (killed_after, cut_after) = (each(0..20), each(0..24))
   Disk.snapshot_at = killed_after
@@ -114,7 +114,7 @@ test "reading needs a sync unless the log is sealed" {
 }
 
 test "a run doesn't build on bytes that a failed sync left in the file" {
-  wide: Value = :text("w".repeat(5000))  // It reaches a new block of the disk.
+  wide = Value.of_text("w".repeat(5000))  // It reaches a new block of the disk.
   save_batch([commit_of(1)], is_sealed: true)
 
   // A run is killed between a write and its sync, and then a listing's sync fails.
@@ -144,7 +144,7 @@ test "what's read from a killed run's copy of the log survives a power cut" {
 }
 
 test "a log with no room for its copy can be read, and a run leaves it as it is" {
-  save_batch([commit_of(1, "wide", :text("w".repeat(20_000)))])
+  save_batch([commit_of(1, "wide", Value.of_text("w".repeat(20_000)))])
   before = copy Fs.files
   Fs.free_bytes = 10_000
   expect open("db", _ => {}) fails io.Error { reason: :full, .. }
@@ -152,7 +152,7 @@ test "a log with no room for its copy can be read, and a run leaves it as it is"
 }
 
 test "a zeroed last sector is damage, when the batch before it was sealed" {
-  save_batch([commit_of(1, "wide", :text("w".repeat(2000)))], is_sealed: true)
+  save_batch([commit_of(1, "wide", Value.of_text("w".repeat(2000)))], is_sealed: true)
   var log = copy Fs.files[path]
   for at in log.size / 512 * 512..log.size { log[at] = 0 }
   Fs.files[path] = log

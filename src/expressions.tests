@@ -70,7 +70,7 @@ fn combined(symbol: Str, left: Value, right: Value) -> Value? {
   if symbol is "==" | "!=" { return :truth((left == right) == (symbol == "==")) }
   if symbol == "++" {
     if [left, right].any(side => side is :nil | :truth(_)) { return none }
-    return :text((left.literal() + right.literal()).replace("\"", ""))
+    return Value.of_text((left.literal() + right.literal()).replace("\"", ""))
   }
 
   (:number(first), :number(second)) = (left, right) else return none
@@ -99,7 +99,7 @@ fn draw_literal(edit rng: Rng, kind: Kind) -> Value {
     :nil => :nil
     :truth => :truth(pick(edit rng, [true, false]))
     :number => :number(pick(edit rng, [Int.min_value(), -7, -1, 0, 1, 2, 3, 10, Int.max_value()]))
-    :text => :text(pick(edit rng, ["", "1", "é #"]))
+    :text => Value.of_text(pick(edit rng, ["", "1", "é #"]))
   }
 }
 
@@ -155,7 +155,7 @@ fn draw_join(edit rng: Rng, depth: Int) -> Expression {
 test "a statement changes just the variable that it sets" (seed: u64) {
   var rng = random.new(seed)
   for _ in 0..20 {
-    var variables: List<Value> = [:text("a"), :text("b"), :nil]
+    var variables: List<Value> = [Value.of_text("a"), Value.of_text("b"), :nil]
     var statements = `x0 = "a"  x1 = "b"  x2 = nil`, written = List<Value>()
     for _ in 0..4 {
       (target, expression) = (rng.below(3), draw_join(edit rng, 2))

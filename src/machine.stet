@@ -184,7 +184,7 @@ fn Machine.execute(edit self, operation: Operation) -> Request? {
       return :scan(prefix)
     }
     :next_pass => if @rows_left.pop() is some(row) {
-      @stack.push(:text(row.key))
+      @stack.push(Value.of_text(row.key))
       @stack.push(row.value)
       @next = @block_start
     }
@@ -206,5 +206,5 @@ fn condition(value: Value) -> Bool {
 
 fn text_for(purpose: Str, take value: Value) -> Text {
   :text(text) = value else fail Fault { reason: "{purpose} must be a text, not {value.literal()}" }
-  text
+  text.into_owned()
 }

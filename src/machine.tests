@@ -6,7 +6,7 @@ fn call_of(argument: Value, operations: [Operation]) -> Call {
 }
 
 test "a machine stops at each read and write, and then asks to commit" {
-  var machine = start(call_of(:text("k"), [
+  var machine = start(call_of(Value.of_text("k"), [
     :load(0),
     :read_record,
     :store(1),
@@ -23,7 +23,7 @@ test "a machine stops at each read and write, and then asks to commit" {
 }
 
 test "a condition chooses a branch, and has to be true or false" {
-  code: List<Operation> = [:load(0), :jump_unless(4), :push(:text("yes")), :abort]
+  code: List<Operation> = [:load(0), :jump_unless(4), :push(Value.of_text("yes")), :abort]
   expect start(call_of(:truth(true), code)).request == :abort("yes")
   expect start(call_of(:truth(false), code)).request == :commit
   expect start(call_of(:number(1), code)).request
@@ -31,11 +31,16 @@ test "a condition chooses a branch, and has to be true or false" {
 }
 
 test "only nil is replaced by a fallback" {
-  code: List<Operation> = [:load(0), :jump_if_present(3), :push(:text("other")), :read_record]
+  code: List<Operation> = [
+    :load(0),
+    :jump_if_present(3),
+    :push(Value.of_text("other")),
+    :read_record,
+  ]
   expect start(call_of(:nil, code)).request == :get("other")
-  expect start(call_of(:text(""), code)).request == :get("")
+  expect start(call_of(Value.of_text(""), code)).request == :get("")
   expect start(call_of(:truth(false), code)).request
     == :abort("line 4: a key must be a text, not false")
 }
 
-expect call_of(:text("k"), []).literal() == `p("k")`
+expect call_of(Value.of_text("k"), []).literal() == `p("k")`

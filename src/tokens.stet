@@ -41,7 +41,7 @@ pub fn name(edit input: Scanner, expected: Str) -> Text {
 // Reads a literal, if one comes next.
 pub fn eat_literal(edit input: Scanner) -> Value? {
   if eat_number(edit input) is some(number) { return :number(number) }
-  if input.peek_byte() == '"' { return :text(quoted_text(edit input)) }
+  if input.peek_byte() == '"' { return Value.of_text(quoted_text(edit input)) }
   if eat_keyword(edit input, "nil") { return some(:nil) }
   if eat_keyword(edit input, "true") { return :truth(true) }
   if eat_keyword(edit input, "false") { return :truth(false) }

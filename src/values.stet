@@ -2,8 +2,11 @@
 
 const max_joined_bytes = 1 << 20
 
-// A record that doesn't exist reads as nil, and writing nil removes a record.
-pub type Value = nil | truth(Bool) | number(Int) | text(Text)
+// A record that doesn't exist reads as nil, and writing nil removes a record. Copies of a
+// value share its text.
+pub type Value = nil | truth(Bool) | number(Int) | text(Frozen<Text>)
+
+pub fn Value.of_text(take text: Text) -> Value { :text(Frozen.of(text)) }
 
 // A calculation that has no answer. It aborts the transaction.
 pub data Fault { reason: Text }
@@ -45,7 +48,7 @@ pub fn Operator.apply(self, take left: Value, right: Value) -> Value {
   match self {
     :equal => :truth(left == right)
     :unequal => :truth(left != right)
-    :join => :text(joined(joinable(left), joinable(right)))
+    :join => :text(joined(joinable(left), joinable(right).value))
     :less => :truth(@on_numbers(left, right, (a, b) => a < b))
     :at_most => :truth(@on_numbers(left, right, (a, b) => a <= b))
     :greater => :truth(@on_numbers(left, right, (a, b) => a > b))
@@ -75,16 +78,17 @@ fn divisor(number: Int) -> Int {
   number
 }
 
-fn joined(take left: Text, right: Str) -> Text {
+// It adds to `left` in place, unless something else shares that text.
+fn joined(take left: Frozen<Text>, right: Str) -> Frozen<Text> {
   if left.size + right.size > max_joined_bytes { fail Fault { reason: "the text is too long" } }
-  left.add(right)
+  left.edit_value(text => text.add(right))
   left
 }
 
-fn joinable(take value: Value) -> Text {
+fn joinable(take value: Value) -> Frozen<Text> {
   match take value {
     :text(text) => text
-    :number(number) => "{number}"
+    :number(number) => Frozen.of("{number}")
     other => fail Fault { reason: "++ needs texts or numbers, not {other.literal()}" }
   }
 }

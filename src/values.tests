@@ -38,11 +38,11 @@ test "a number never wraps around" {
 
 test "values of different kinds are unequal, and can't be added" {
   expect Operator.equal.apply(:number(0), :nil) == :truth(false)
-  expect Operator.add.apply(:nil, :text("a")) fails Fault {
+  expect Operator.add.apply(:nil, Value.of_text("a")) fails Fault {
     reason: "+ needs numbers, not nil and \"a\"",
   }
 
-  expect Operator.join.apply(:text("a"), :nil) fails Fault {
+  expect Operator.join.apply(Value.of_text("a"), :nil) fails Fault {
     reason: "++ needs texts or numbers, not nil",
   }
 }
