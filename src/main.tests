@@ -83,6 +83,35 @@ test "one byte-order mark is skipped, and columns count from after it" with scen
   })
 }
 
+test "a lone CR ends a comment and a line" with scenarios {
+  with_tool(() => {
+    write_file("pay.occ", "# pay\rproc p() \{ write(\"a\", 1) }\rbegin t p()\r")
+    expect run_command("run db pay.occ") == CommandResult {
+      stdout: """
+        t begins p()
+        t writes "a" = 1
+        t commits as #1
+        done: 1 commit, 0 aborts, 0 retries, 0 protected turns
+
+        """,
+    }
+
+    mixed = "# one\r\nproc p(n) \{ # two\r  write(\"a\", # three\n\r    6 / n) }\r\n"
+      + "begin t p(0) # six\rbegin u p(2) # seven\r"
+    expect run_command("run other - --quiet", input: mixed) == CommandResult {
+      stdout: """
+        t aborts: line 5: division by zero
+        u commits as #1
+        done: 1 commit, 1 abort, 0 retries, 0 protected turns
+
+        """,
+    }
+
+    expect run_command("run db -", input: "proc p() \{ write(\"a\", 1) }\r# a note\rbegin t q()\r")
+      == refusal(1, "line 3, column 9: q hasn't been defined")
+  })
+}
+
 // Lines 2 to 21 each double x, which takes one byte to 1,048,576.
 fn grow() -> Text {
   "proc grow(x, tail) \{\n{"x = x ++ x\n".repeat(20)}write(\"big\", x ++ tail)\n}\n"
