@@ -112,6 +112,48 @@ test "a lone CR ends a comment and a line" with scenarios {
   })
 }
 
+table LineEnd | spelling: Str {
+  lf          | "\n"
+  cr          | "\r"
+  cr_lf       | "\r\n"
+}
+
+// Lines that commit, abort with their number, or have a mistake. `{n}` stands for that number.
+table Line     | spelling: Str {
+  blank        | ""
+  comment      | "# begin no p()"
+  commits      | `proc p{n}() { write("k", {n}) }  begin t{n} p{n}()  # é`
+  aborts       | `proc p{n}() { x = 1 / 0 }  begin t{n} p{n}()`
+  unknown_name | "  step nobody"
+  open_quote   | `proc p{n}() { x = "é`
+  not_utf8     | "<bad>"
+}
+
+fn script_with(lines: [(Line, LineEnd)]) -> List<u8> {
+  var script = List<u8>()
+  for n, (line, end) in lines {
+    // A blank between them keeps one line's CR and the next one's LF from being a single end.
+    if line is :blank and end is :lf and script.ends_with("\r") { script.push(' ') }
+    script.extend(line.spelling.replace(`{n}`, "{n}") + end.spelling)
+  }
+
+  script.replace("<bad>", [0xff])
+}
+
+test "any line ends give the same answer as LF" (lines: List<(Line, LineEnd)>) with scenarios {
+  with_tool(() => {
+    // Any mistake refuses a whole script, so it also tries the lines that have none.
+    for chosen in [
+      lines,
+      lines.filter(((line, _)) => line is :blank | :comment | :commits | :aborts),
+    ] {
+      plain = chosen.map(((line, _)) => (line, LineEnd.lf))
+      expect run_command("run db -", input: script_with(chosen))
+        == run_command("run plain -", input: script_with(plain))
+    }
+  })
+}
+
 // Lines 2 to 21 each double x, which takes one byte to 1,048,576.
 fn grow() -> Text {
   "proc grow(x, tail) \{\n{"x = x ++ x\n".repeat(20)}write(\"big\", x ++ tail)\n}\n"
