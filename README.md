@@ -46,6 +46,8 @@ for a store that's damaged or can't be used, and 4 if output was lost. An abort 
 | `commit T` | Has T take steps until it has made that try. A loser starts again, and its later steps belong to the rerun. |
 | `finish` | Steps all open transactions in rounds, oldest first, until they've ended. Every script ends this way. |
 
+A line ends with LF, CR LF or a lone CR, and a comment runs from `#` to the end of its line.
+
 A key is a text. A value is a 64-bit whole number, a `"text"`, `true`, `false` or `nil`, which is what
 a missing record reads as. The statements are `x = VALUE`, `write(KEY, VALUE)`, `delete(KEY)`,
 `abort(REASON)`, `if … { … } else if … { … } else { … }` and the loop below, and `read(KEY)` is an expression.

@@ -29,9 +29,20 @@ RunOptions is cli.Cli { turn_after as "--turn-after N", is_quiet as "-q --quiet"
 
 data UnreadableScript { cause: io.Error }
 
+// A lone CR ends a line too, but the scanner only knows LF and CR LF.
+fn replace_lone_crs(edit bytes: [u8]) {
+  for at in 0..bytes.size {
+    if bytes[at] == '\r' and bytes.get(at + 1) != '\n' { bytes[at] = '\n' }
+  }
+}
+
 // The whole script is checked before the store is opened, so a mistake in it changes nothing.
 fn read_script(file: cli.FileOrDash) -> scripts.Script {
-  saved = io.reader_or_stdin(file.path()).read_all() catch cause { fail UnreadableScript { cause } }
+  var saved = io.reader_or_stdin(file.path()).read_all() catch cause {
+    fail UnreadableScript { cause }
+  }
+
+  replace_lone_crs(edit saved)
   bytes = saved.strip_prefix(byte_order_mark) else saved[..]
   text = bytes.utf8() else {
     valid = bytes[..bytes.find_invalid_utf8() else panic("it isn't UTF-8")].utf8_lossy()
