@@ -1,11 +1,7 @@
 # Notes
 
 ## Open questions
-- Is it right that a commit waits when it writes a key under a prefix that the protected transaction has
-  scanned, though the scan found no record there? The ticket on unrelated commits names only the records
-  "found by a scan". But if a new account got through during an audit, the audit would either lose on its
-  turn (rule 3) or commit a wrong total (rules 1 and 2). So that commit is held. So is one that deletes
-  such a key, since that counts as a change too.
+None.
 
 ## Rules that must always hold
 1. A transaction commits only if nothing it read has changed since it read it, and no record has appeared,
