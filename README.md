@@ -174,7 +174,8 @@ Proved of the log. A run writes its commits in *batches*, and *recovery* is read
 Only tested:
 - **Scripts and options.** That a script and `--turn-after` are read and obeyed, what a statement calculates,
   and that a loop's block gets each record in turn. The proofs use the program's own interpreter to say what
-  a call does alone, so they'd share its mistakes. Random expressions are compared with a separate model.
+  a call does alone, so they'd share its mistakes. Random expressions and assignments are compared with a
+  separate model, which shows that a join changes no other variable and nothing that was written.
 - **Order.** The order of turns, and of held commits when a turn ends. That a retry is about the earliest stale
   read or scan, and names a scan's first changed key.
 - **Kills, power cuts and damage.** That a reported commit survives, that a torn batch is dropped whole, and that
@@ -187,10 +188,10 @@ Only tested:
 - **What you see.** The words of the output, the names of transactions in the log, what a stale transaction's
   scans find before it loses, and that a run or a listing gets just what recovery read. Random interleavings go
   through the real command and its files, and a separate model checks the lines of the run, `log` and `dump`.
-- **Crashes and speed.** That no script crashes the program, and that scans, and deciding which commits wait,
-  are quick.
+- **Crashes and speed.** That no script crashes the program, and that scans, loops with long texts, and deciding
+  which commits wait, are quick.
 
-A million transfers, 32 at a time, take about 3 seconds and 330 MB, and add 80 MB to the log. A million
+A million transfers, 32 at a time, take about 3 seconds and 340 MB, and add 80 MB to the log. A million
 that are all open at once on two records take 9 seconds and up to 1.8 GB.
 
 A script that has a loop indexes the store's keys as it starts, which takes about 0.7 seconds and 100 MB for a
