@@ -10,6 +10,7 @@ import ./jobs { Job, Jobs, crowd, script_of }
 import ./onlooker { Onlooker }
 
 const bump = "proc bump(key) \{ write(key, read(key) ?? 0 + 1) }\n"
+const put = "proc put(key, value) \{ write(key, value) }\n"
 
 fn with_tool(scene: fn()) {
   once = bump + `begin t bump("n")`
@@ -19,6 +20,10 @@ fn with_tool(scene: fn()) {
 
 fn refusal(exit_code: Int, message: Str) -> CommandResult {
   CommandResult { exit_code, stderr: "occ: {message}\n" }
+}
+
+fn log_bytes() -> List<u8> {
+  read_file_bytes("db/commits.log") else panic("a run made a log")
 }
 
 test "a run goes on from the commits of the run before" with scenarios {
@@ -216,9 +221,8 @@ test "a longer literal can still be written, read and compared" with scenarios {
 }
 
 test "joining changes no other variable, no record and no rerun's argument" with scenarios {
-  script = """
+  script = put + """
     proc open() \{ write("k/a", 1) write("k/b", 2) write("base", "x") }
-    proc put(key, value) \{ write(key, value) }
     proc list(s) \{
       b = read("base")
       for k, v in scan("k/") \{
@@ -373,8 +377,7 @@ test "two bookings can't both take an empty room" with scenarios {
 }
 
 test "a scan loses to a change that was undone, but not to one that it didn't read" with scenarios {
-  script = """
-    proc put(key, value) \{ write(key, value) }
+  script = put + """
     proc look() \{
       write("q/own", 0)
       for key, value in scan("q/") \{ }
@@ -409,8 +412,7 @@ test "a scan loses to a change that was undone, but not to one that it didn't re
 }
 
 test "reads and overlapping scans agree with what was first seen" with scenarios {
-  script = """
-    proc put(key, value) \{ write(key, value) }
+  script = put + """
     proc change() \{ write("a/1", 10) write("a/x/2", 20) write("a/3", 30) }
     proc look() \{
       x = read("a/1")
@@ -456,8 +458,7 @@ test "reads and overlapping scans agree with what was first seen" with scenarios
 }
 
 test "a protected turn keeps new records out of a scan" with scenarios {
-  script = """
-    proc put(key, value) \{ write(key, value) }
+  script = put + """
     proc drain() \{
       found = 0
       for key, value in scan("job/") \{
@@ -500,8 +501,7 @@ test "a protected turn keeps new records out of a scan" with scenarios {
 }
 
 test "unrelated commits go through during a turn, and overtake a held one" with scenarios {
-  script = bump + """
-    proc put(key, value) \{ write(key, value) }
+  script = bump + put + """
     begin t bump("a")  step t
     begin first put("a", 10)  commit first  commit t  step t
     begin other bump("b")  commit other
@@ -541,8 +541,7 @@ test "unrelated commits go through during a turn, and overtake a held one" with 
 }
 
 test "a turn protects only what has been read on it so far" with scenarios {
-  script = """
-    proc put(key, value) \{ write(key, value) }
+  script = put + """
     proc follow() \{
       write("own", 1)
       write("out", read(read("next")) + read("own"))
@@ -587,8 +586,7 @@ test "a turn protects only what has been read on it so far" with scenarios {
 }
 
 test "one record holds a whole commit, which holds nobody else back" with scenarios {
-  script = bump + """
-    proc put(key, value) \{ write(key, value) }
+  script = bump + put + """
     proc copy(from, to) \{ write(to, read(from)) }
     proc both() \{ write("b", read("b") ?? 0 + 1) write("a", 0) }
     proc quit() \{ write("a", 0) abort("no") }
@@ -622,8 +620,7 @@ test "one record holds a whole commit, which holds nobody else back" with scenar
 }
 
 test "a commit that's let through may lose, and wait for its own turn" with scenarios {
-  script = bump + """
-    proc put(key, value) \{ write(key, value) }
+  script = bump + put + """
     begin t bump("a")  step t
     begin first put("a", 10)  commit first  commit t  step t
     begin u bump("b")  step u
@@ -654,8 +651,7 @@ test "a commit that's let through may lose, and wait for its own turn" with scen
 }
 
 test "a note goes through during an audit, but closing an account waits" with scenarios {
-  script = """
-    proc put(key, value) \{ write(key, value) }
+  script = put + """
     proc audit() \{
       total = 0
       for key, value in scan("acct/") \{ total = total + value }
@@ -762,7 +758,7 @@ test "a scan finds the records of earlier runs, and one that only scans isn't he
 test "a torn end is removed with a warning, and a damaged log is refused" with scenarios {
   with_tool(() => {
     _ = run_command("run db once")
-    var log = read_file_bytes("db/commits.log") else panic("the run made a log")
+    var log = log_bytes()
     write_file("db/commits.log", concat([log, "torn"]))
     expect run_command("run db once -q") == CommandResult {
       stdout: "t commits as #2\ndone: 1 commit, 0 aborts, 0 retries, 0 protected turns\n",
@@ -775,10 +771,6 @@ test "a torn end is removed with a warning, and a damaged log is refused" with s
       expect run_command(command) == refusal(3, "the store's log is damaged at byte 10")
     }
   })
-}
-
-fn log_bytes() -> List<u8> {
-  read_file_bytes("db/commits.log") else panic("a run made a log")
 }
 
 fn expect_damaged(offset: Int) {
@@ -884,7 +876,7 @@ test "dump prints the records by key, and log prints the winners in order" with 
 
 // Two runs of the first version wrote this. Writer and reader could change together, and only the
 // stores that people already have would show it.
-const first_format = """
+const first_version_hex = """
   6f6363206c6f6720310a4e000000000000005a6cc577df87b1578531132a22766bcee129e762416ec1766b392b014161
   0162c1d8f3416ec1766b392b01437365748531132a22766bcee129e7624174c1d8f342c3a941620262c1d8f34174c1d8
   f342c3a9437365740000000000000000000000005ca9e21a4400000000000000dec3b3dfe7852c478531132a22766bce
@@ -892,10 +884,13 @@ const first_format = """
   d8f34166c1292d0143736574000000000000000000000000252b91ed
   """
 
+fn first_version_log() -> List<u8> {
+  codec.from_hex(first_version_hex.replace("\n", "")) else panic("it's hex")
+}
+
 test "a log that the first version wrote can still be read" with scenarios {
   with_tool(() => {
-    log = codec.from_hex(first_format.replace("\n", "")) else panic("it's hex")
-    write_file("db/commits.log", log)
+    write_file("db/commits.log", first_version_log())
     expect run_command("log db").stdout == """
       #1 a set("n", -300): "n" = -300
       #2 b set("t", "é"): "t" = "é"
@@ -910,7 +905,7 @@ test "a log that the first version wrote can still be read" with scenarios {
 
 test "a run with no commits protects all those of an old store" with scenarios {
   with_tool(() => {
-    log = codec.from_hex(first_format.replace("\n", "")) else panic("it's hex")
+    log = first_version_log()
     write_file("db/commits.log", log)
     expect run_command("run db -", input: "").exit_code == 0
     write_file("db/commits.log", log[..log.size - framing.header_size - 1])
@@ -1109,7 +1104,7 @@ test "two commands take turns on a log that has to be copied" with scenarios {
   other = each(Concurrent.run_race, :dump)
   with_tool(() => {
     _ = run_command("run db once")
-    log = read_file_bytes("db/commits.log") else panic("the run made a log")
+    log = log_bytes()
     write_file("db/commits.log", log[..log.size - framing.header_size])
     check_concurrent("run db once", other.arguments, reads: ["log db"])
   })
