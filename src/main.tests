@@ -954,18 +954,28 @@ test "two commands at once act as if one ran after the other" with scenarios {
   })
 }
 
-// Pauses `first` before a file operation, and starts `second`. Returns what they printed, and
-// whether `second` waited, or none if `first` doesn't make that many operations.
-fn overlap(first: Str, operation: Int, second: Str) -> (Text, Text, Bool)? {
-  (paused, during) = sim.pause_at_file_operation(
-    operation,
-    1m,
-    () => run_command(first),
-    _ => {
-      process = start_command(second)
-      (process, process.wait_for_exit(10s) is none)
-    },
-  )
+// No command in these tests makes this many file operations.
+const operation_limit = 90
+
+// Repeats the test for each file operation of the command, pausing it just before that one to call
+// `meanwhile`. In the last repeats the command has too few operations, so it ends unpaused, and
+// there's no result from `meanwhile`.
+fn pause_anywhere<T>(command: Str, meanwhile: concurrent fn() -> T) -> (CommandResult, T?) {
+  operation = each(1..=operation_limit)
+  (paused, during) =
+    sim.pause_at_file_operation(operation, 1m, () => run_command(command), _ => meanwhile())
+
+  if operation == operation_limit { expect during is none }  // So no operation was left out.
+  (paused, during)
+}
+
+// Starts `second` while `first` is paused. Returns what they printed, and whether `second` waited,
+// or none if `first` has ended unpaused.
+fn overlap(first: Str, second: Str) -> (Text, Text, Bool)? {
+  (paused, during) = pause_anywhere(first, () => {
+    process = start_command(second)
+    (process, process.wait_for_exit(10s) is none)
+  })
 
   (process, has_waited) = try during
   expect paused.exit_code == 0 and process.wait_for_exit(1m) == 0
@@ -974,46 +984,35 @@ fn overlap(first: Str, operation: Int, second: Str) -> (Text, Text, Bool)? {
 
 test "a listing waits for a run that has the store" with scenarios {
   listing = each("log db", "dump db")
-  operation = each(1..=90)
   with_tool(() => {
     _ = run_command("run db once")
     before = run_command(listing).stdout
-    (_, shown, has_waited) = overlap("run db race", operation, listing) else return
-    expect operation < 90  // So no operation was left out.
+    (_, shown, has_waited) = overlap("run db race", listing) else return
     expect shown == if has_waited { run_command(listing).stdout } else { before }
   })
 }
 
 test "a run waits for a listing that has the store" with scenarios {
   listing = each("log db", "dump db")
-  operation = each(1..=30)
   with_tool(() => {
     _ = run_command("run db once")
     before = run_command(listing).stdout
-    (shown, _, has_waited) = overlap(listing, operation, "run db race") else return
-    expect operation < 30
+    (shown, _, has_waited) = overlap(listing, "run db race") else return
     expect shown == if has_waited { before } else { run_command(listing).stdout }
   })
 }
 
 test "a run doesn't wait for a listing that starts after it" with scenarios {
-  operation = each(1..=30)
   with_tool(() => {
     _ = run_command("run db once")
-    (_, started) = sim.pause_at_file_operation(
-      operation,
-      1m,
-      () => run_command("log db"),
-      _ => {
-        _ = start_command("run db once").wait_for_exit(1s)
-        late = start_command("dump db")
-        _ = late.wait_for_exit(1s)
-        late
-      },
-    )
+    (_, started) = pause_anywhere("log db", () => {
+      _ = start_command("run db once").wait_for_exit(1s)
+      late = start_command("dump db")
+      _ = late.wait_for_exit(1s)
+      late
+    })
 
     late = started else return
-    expect operation < 30
     expect late.wait_for_exit(1m) == 0 and late.stdout() == "\"n\" = 2\n"
   })
 }
@@ -1174,19 +1173,11 @@ test "whatever fails, each reported commit is kept, and the store goes on" with 
   })
 }
 
-// Kills a command just before its nth file operation. Returns false if it doesn't make that many.
-fn kill_at(operation: Int, command: Str) -> Bool {
-  (_, killed) = sim.pause_at_file_operation(operation, 1m, () => run_command(command), _ => kill())
-  killed is not none
-}
-
 test "what log or dump has shown of a killed run survives a power cut" with scenarios {
   listing = each("log db", "dump db")
-  operation = each(1..=90)
   with_tool(() => {
     _ = run_command("run db once")
-    was_killed = kill_at(operation, "run db race")
-    if operation == 90 { expect not was_killed }  // So no operation was left out.
+    _ = pause_anywhere("run db race", () => kill())
 
     shown = run_command(listing)
     expect shown.exit_code == 0
