@@ -178,7 +178,7 @@ test "a batch that a kill cut short is dropped, even if its values spell a heade
   expect commits_in_log().is_empty()
 }
 
-test "so is one that a power cut left without its own header" {
+test "a batch that a power cut left without its header is dropped, even if its values spell one" {
   save_batch([])
   payload = bytes.encode(spelling_header(commit_of(1), signature.size))
   Fs.files[path].append(List.filled(framing.header_size, u8(0)) + payload)

@@ -145,7 +145,7 @@ test "no history of faults loses a commit that a run reported" (origin: Origin, 
   check(origin, steps)
 }
 
-test "nor does a kill at any point, with a disk that then fails at any point" {
+test "no reported commit is lost to a kill at any point, and a disk that then fails at any point" {
   ending = each(Ending.soon, :in_next_block, :just_before_block(0), :just_before_block(8))
   failure = if each(true, false) {
     Step.failing_listing
@@ -156,7 +156,7 @@ test "nor does a kill at any point, with a disk that then fails at any point" {
   check(:new, [:run(:soon), :killed_run(ending, each(0..max_changes)), failure])
 }
 
-test "nor does a power cut at any point of a store's first run, or of the one that protects it" {
+test "no reported commit is lost to a power cut in a store's first run, or the one that protects it" {
   check(each(Origin.all), [:run_losing_power(:spelling_header, each(0..max_changes), each(0..16))])
 }
 
@@ -237,7 +237,7 @@ test "no damage to one file hides a commit" (
   check_damage(origin, steps, file, damage)
 }
 
-test "nor does a cut in the last commit, after a run that lost power at any point" {
+test "a cut in the last commit is refused, after a run that lost power at any point" {
   lost_power = Step.run_losing_power(:soon, each(0..max_changes), each(0..8))
   var history = History.new(:new, [:run(:soon), :run(:soon)])
   cut = copy history.disk.files[path][..history.disk.files[path].size - framing.header_size - 1]
@@ -248,7 +248,7 @@ test "nor does a cut in the last commit, after a run that lost power at any poin
   }
 }
 
-test "nor does damage to a log whose folder hasn't been synced" {
+test "damage to a log whose folder hasn't been synced hides no commit" {
   steps: List<Step> = [:failing_run(:soon, 14), :failing_run(:in_next_block, 6)]
   check_damage(:old_unsealed, steps, 0, :zero_from(0))
 }

@@ -933,7 +933,7 @@ test "any interleaving stores what its winners leave alone" (jobs: Jobs, seed: u
   check_stored(jobs, seed, each(1..=3))
 }
 
-test "so does a crowd on the same records" (seed: u64) with scenarios {
+test "a crowd on the same records stores what its winners leave alone" (seed: u64) with scenarios {
   check_stored(crowd(), seed, each(1..=3))
 }
 
@@ -1117,7 +1117,8 @@ test "a listing doesn't hold a log that a run has replaced to that run's mark" w
   })
 }
 
-test "nor does it take a store that's being created for one that has lost its log" with scenarios {
+test "a listing doesn't take a store that's being created for one that lost its log"
+    with scenarios {
   with_tool(() => {
     write_file("db/other", "")
     check_concurrent("dump db", "run db once", reads: ["log db"])

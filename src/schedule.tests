@@ -98,4 +98,6 @@ test "any interleaving keeps the rules" (jobs: Jobs, seed: u64) {
   check_run(jobs, seed, each(1..=3))
 }
 
-test "so does a crowd on the same records" (seed: u64) { check_run(crowd(), seed, each(1..=3)) }
+test "a crowd on the same records keeps the rules" (seed: u64) {
+  check_run(crowd(), seed, each(1..=3))
+}
