@@ -9,20 +9,26 @@ import ./framing
 import ./jobs { Job, Jobs, crowd, script_of }
 import ./onlooker { Onlooker }
 
-const bump = "proc bump(key) \{ write(key, read(key) ?? 0 + 1) }\n"
-const put = "proc put(key, value) \{ write(key, value) }\n"
+pub const bump = "proc bump(key) \{ write(key, read(key) ?? 0 + 1) }\n"
+pub const put = "proc put(key, value) \{ write(key, value) }\n"
 
-fn with_tool(scene: fn()) {
+// Lines 2 to 21 each double x, which takes one byte to 1,048,576.
+pub fn grow() -> Text {
+  "proc grow(x, tail) \{\n{"x = x ++ x\n".repeat(20)}write(\"big\", x ++ tail)\n}\n"
+}
+
+// Runs a scene on a machine that has the program, and the scripts `once` and `race`.
+pub fn with_tool(scene: fn()) {
   once = bump + `begin t bump("n")`
   race = bump + `begin a bump("n")  begin b bump("n")`
   scenarios.run(main, autostart: false, files: [("once", once), ("race", race)], scene)
 }
 
-fn refusal(exit_code: Int, message: Str) -> CommandResult {
+pub fn refusal(exit_code: Int, message: Str) -> CommandResult {
   CommandResult { exit_code, stderr: "occ: {message}\n" }
 }
 
-fn log_bytes() -> List<u8> {
+pub fn log_bytes() -> List<u8> {
   read_file_bytes("db/commits.log") else panic("a run made a log")
 }
 
@@ -59,203 +65,6 @@ test "a bad script or option changes nothing" with scenarios {
       == refusal(2, `can't read the script: "absent": no such file or folder`)
     expect run_command("run db once --turn-after 0").exit_code == 2
     expect read_file_bytes("db/commits.log") is none
-  })
-}
-
-test "one byte-order mark is skipped, and columns count from after it" with scenarios {
-  mark: List<u8> = [0xef, 0xbb, 0xbf]
-  script = "proc bump() \{ write(\"n\", read(\"n\") ?? 0 + 1) }\nbegin a bump()\n"
-  with_tool(() => {
-    expect run_command("run db -", input: concat([mark, script])) == CommandResult {
-      stdout: """
-        a begins bump()
-        a reads "n" = nil
-        a writes "n" = 1
-        a commits as #1
-        done: 1 commit, 0 aborts, 0 retries, 0 protected turns
-
-        """,
-    }
-
-    expect run_command("run db -", input: concat([mark, "step u"]))
-      == refusal(1, "line 1, column 6: u hasn't begun")
-    expect run_command("run db -", input: concat([mark, "# é", [0xff]]))
-      == refusal(1, "line 1, column 4: this isn't UTF-8")
-    expect run_command("run db -", input: concat([mark, mark, script]))
-      == refusal(1, "line 1, column 1: expected proc, begin, step, commit or finish")
-    expect run_command("run db -", input: concat([" ", mark, script]))
-      == refusal(1, "line 1, column 2: expected proc, begin, step, commit or finish")
-  })
-}
-
-test "a lone CR ends a comment and a line" with scenarios {
-  with_tool(() => {
-    write_file("pay.occ", "# pay\rproc p() \{ write(\"a\", 1) }\rbegin t p()\r")
-    expect run_command("run db pay.occ") == CommandResult {
-      stdout: """
-        t begins p()
-        t writes "a" = 1
-        t commits as #1
-        done: 1 commit, 0 aborts, 0 retries, 0 protected turns
-
-        """,
-    }
-
-    mixed = "# one\r\nproc p(n) \{ # two\r  write(\"a\", # three\n\r    6 / n) }\r\n"
-      + "begin t p(0) # six\rbegin u p(2) # seven\r"
-    expect run_command("run other - --quiet", input: mixed) == CommandResult {
-      stdout: """
-        t aborts: line 5: division by zero
-        u commits as #1
-        done: 1 commit, 1 abort, 0 retries, 0 protected turns
-
-        """,
-    }
-
-    expect run_command("run db -", input: "proc p() \{ write(\"a\", 1) }\r# a note\rbegin t q()\r")
-      == refusal(1, "line 3, column 9: q hasn't been defined")
-  })
-}
-
-table LineEnd | spelling: Str {
-  lf          | "\n"
-  cr          | "\r"
-  cr_lf       | "\r\n"
-}
-
-// Lines that commit, abort with their number, or have a mistake. `{n}` stands for that number.
-table Line     | spelling: Str {
-  blank        | ""
-  comment      | "# begin no p()"
-  commits      | `proc p{n}() { write("k", {n}) }  begin t{n} p{n}()  # é`
-  aborts       | `proc p{n}() { x = 1 / 0 }  begin t{n} p{n}()`
-  unknown_name | "  step nobody"
-  open_quote   | `proc p{n}() { x = "é`
-  not_utf8     | "<bad>"
-}
-
-fn script_with(lines: [(Line, LineEnd)]) -> List<u8> {
-  var script = List<u8>()
-  for n, (line, end) in lines {
-    // A blank between them keeps one line's CR and the next one's LF from being a single end.
-    if line is :blank and end is :lf and script.ends_with("\r") { script.push(' ') }
-    script.extend(line.spelling.replace(`{n}`, "{n}") + end.spelling)
-  }
-
-  script.replace("<bad>", [0xff])
-}
-
-test "any line ends give the same answer as LF" (lines: List<(Line, LineEnd)>) with scenarios {
-  with_tool(() => {
-    // Any mistake refuses a whole script, so it also tries the lines that have none.
-    for chosen in [
-      lines,
-      lines.filter(((line, _)) => line is :blank | :comment | :commits | :aborts),
-    ] {
-      plain = chosen.map(((line, _)) => (line, LineEnd.lf))
-      expect run_command("run db -", input: script_with(chosen))
-        == run_command("run plain -", input: script_with(plain))
-    }
-  })
-}
-
-// Lines 2 to 21 each double x, which takes one byte to 1,048,576.
-fn grow() -> Text {
-  "proc grow(x, tail) \{\n{"x = x ++ x\n".repeat(20)}write(\"big\", x ++ tail)\n}\n"
-}
-
-test "a text that's too long aborts only its own transaction" with scenarios {
-  script = grow() + """
-    begin fits grow("a", "")  begin over grow("a", 7)  begin wide grow("é", "")
-    commit over  commit wide  commit fits
-    """
-  with_tool(() => {
-    expect run_command("run db - -q", input: script) == CommandResult {
-      stdout: """
-        over aborts: line 22: the text is too long
-        wide aborts: line 21: the text is too long
-        fits commits as #1
-        done: 1 commit, 2 aborts, 0 retries, 0 protected turns
-
-        """,
-    }
-  })
-}
-
-test "a text that's too long because of a stale read is a loss, not an abort" with scenarios {
-  script = grow() + """
-    proc mark() \{ write("big", read("big") ++ "!") }
-    proc trim() \{ write("big", "a") }
-    begin g grow("a", "")  commit g
-    begin first mark()  commit first
-    begin m mark()  step m
-    begin t trim()  commit t
-    """
-  with_tool(() => {
-    expect run_command("run db - -q", input: script) == CommandResult {
-      stdout: """
-        g commits as #1
-        first aborts: line 24: the text is too long
-        t commits as #2
-        m retries: "big" was changed by t in #2 (loss 1)
-        m commits as #3
-        done: 3 commits, 1 abort, 1 retry, 0 protected turns
-
-        """,
-    }
-  })
-}
-
-test "a longer literal can still be written, read and compared" with scenarios {
-  long = "w".repeat(1_048_577)
-  script = """
-    proc keep(text) \{ write("long", text)  write("same", read("long") == text) }
-    proc join() \{ x = read("long") ++ "" }
-    begin k keep("{long}")  commit k  begin j join()
-    """
-  with_tool(() => {
-    run = run_command("run db - -q", input: script)
-    expect run.stdout.starts_with("k commits as #1\nj aborts: line 2: the text is too long\n")
-    expect run_command("dump db").stdout == "\"long\" = \"{long}\"\n\"same\" = true\n"
-  })
-}
-
-test "joining changes no other variable, no record and no rerun's argument" with scenarios {
-  script = put + """
-    proc open() \{ write("k/a", 1) write("k/b", 2) write("base", "x") }
-    proc list(s) \{
-      b = read("base")
-      for k, v in scan("k/") \{
-        before = s
-        s = s ++ v
-        b = b ++ v
-        write("at/" ++ v, s)
-      }
-      s = s ++ "-" ++ s
-      write("out", s ++ " " ++ before ++ " " ++ b ++ " " ++ read("base"))
-    }
-    begin o open()  commit o
-    begin t list("s")  step t 4
-    begin r put("k/c", 3)  commit r
-    """
-  with_tool(() => {
-    expect run_command("run db - --quiet", input: script) == CommandResult {
-      stdout: """
-        o commits as #1
-        r commits as #2
-        t retries: "k/c" was changed by r in #2 (loss 1)
-        t commits as #3
-        done: 3 commits, 0 aborts, 1 retry, 0 protected turns
-
-        """,
-    }
-
-    expect run_command("log db").stdout == """
-      #1 o open(): "k/a" = 1, "k/b" = 2, "base" = "x"
-      #2 r put("k/c", 3): "k/c" = 3
-      #3 t list("s"): "at/1" = "s1", "at/2" = "s12", "at/3" = "s123", "out" = "s123-s123 s12 x123 x"
-
-      """
   })
 }
 
