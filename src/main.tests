@@ -64,6 +64,52 @@ test "a run goes on from the commits of the run before" with scenarios {
   })
 }
 
+test "a fault in a calculation aborts only its own transaction, and names its line" with scenarios {
+  script = """
+    proc divide(a, b) \{ write("q", a / b) write("r", a % b) }
+    proc less(a, b) \{ write("less", a < b) }
+    proc drop(a) \{ if a \{ delete("q") } }
+    proc look() \{ x = true or read("never") y = 1 ?? read("never") z = read("r") }
+    begin a divide(-7, 2) commit a
+    begin b divide(-9223372036854775808, -1) commit b
+    begin c less("a", "b") commit c
+    begin d drop(nil) commit d
+    begin e drop(true) commit e
+    begin f look()
+    """
+  with_tool(() => {
+    expect run_command("run db -", input: script) == CommandResult {
+      stdout: """
+        a begins divide(-7, 2)
+        a writes "q" = -3
+        a writes "r" = -1
+        a commits as #1
+        b begins divide(-9223372036854775808, -1)
+        b aborts: line 1: the number is too large
+        c begins less("a", "b")
+        c aborts: line 2: < needs numbers, not "a" and "b"
+        d begins drop(nil)
+        d aborts: line 3: a condition must be true or false, not nil
+        e begins drop(true)
+        e deletes "q"
+        e commits as #2
+        f begins look()
+        f reads "r" = -1
+        f commits as #3
+        done: 3 commits, 3 aborts, 0 retries, 0 protected turns
+
+        """,
+    }
+
+    expect run_command("log db").stdout == """
+      #1 a divide(-7, 2): "q" = -3, "r" = -1
+      #2 e drop(true): "q" = nil
+      #3 f look(): no writes
+
+      """
+  })
+}
+
 test "a bad script or option changes nothing" with scenarios {
   with_tool(() => {
     expect run_command("run db -", input: bump + "begin t bump(\"n\") commit t\nstep u")
@@ -72,7 +118,8 @@ test "a bad script or option changes nothing" with scenarios {
       == refusal(1, "line 2, column 4: this isn't UTF-8")
     expect run_command("run db absent")
       == refusal(2, `can't read the script: "absent": no such file or folder`)
-    expect run_command("run db once --turn-after 0").exit_code == 2
+    expect run_command("run db once --turn-after 0")
+      is CommandResult { exit_code: 2, stdout: "", .. }
     expect read_file_bytes("db/commits.log") is none
   })
 }

@@ -88,6 +88,14 @@ test "a store whose mark is damaged is refused, and opens without it" with scena
   })
 }
 
+test "a mark that's junk is refused, even beside a log with no commits" with scenarios {
+  with_tool(() => {
+    write_file("db/commits.log", "occ log 1\n")
+    write_file("db/commits.mark", "junk")
+    expect run_command("run db once") == refusal(3, "the store's commits.mark is damaged")
+  })
+}
+
 // Two runs of the first version wrote this. Writer and reader could change together, and only the
 // stores that people already have would show it.
 const first_version_hex = """

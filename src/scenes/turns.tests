@@ -1,6 +1,67 @@
-// Which commits a protected turn holds back, and which it lets through.
+// How a protected turn is earned, which commits it holds back, and which it lets through.
 import server/scenarios { CommandResult, run_command }
 import ../main { bump, put, with_tool }
+
+test "three losses earn a turn, if no option says otherwise" with scenarios {
+  script = bump + """
+    begin slow bump("n")
+    step slow
+    begin a bump("n") commit a commit slow
+    step slow
+    begin b bump("n") commit b commit slow
+    step slow
+    begin c bump("n") commit c commit slow
+    step slow 9
+    commit slow
+    """
+  with_tool(() => {
+    expect run_command("run db - --quiet", input: script) == CommandResult {
+      stdout: """
+        a commits as #1
+        slow retries: "n" was changed by a in #1 (loss 1)
+        b commits as #2
+        slow retries: "n" was changed by b in #2 (loss 2)
+        c commits as #3
+        slow retries: "n" was changed by c in #3 (loss 3, which earns a protected turn)
+        slow starts its protected turn
+        slow commits as #4
+        slow has already ended
+        done: 4 commits, 0 aborts, 3 retries, 1 protected turn
+
+        """,
+    }
+  })
+}
+
+test "turns go in the order that they were earned, and an abort ends one" with scenarios {
+  script = bump + """
+    proc take(key) \{ if read(key) != nil \{ abort(key ++ " is taken") } write(key, 0) }
+    begin first bump("n") begin second take("n")
+    step first step second
+    begin w bump("n") commit w
+    commit second commit first
+    step first
+    finish
+    begin last bump("n")
+    """
+  with_tool(() => {
+    expect run_command("run db - --turn-after 1 -q", input: script) == CommandResult {
+      stdout: """
+        w commits as #1
+        second retries: "n" was changed by w in #1 (loss 1, which earns a protected turn)
+        second starts its protected turn
+        first retries: "n" was changed by w in #1 (loss 1, which earns a protected turn)
+        first is still waiting
+        second aborts: n is taken
+        first starts its protected turn
+        first commits as #2
+        last commits as #3
+        done: 3 commits, 1 abort, 2 retries, 2 protected turns
+
+        """,
+    }
+  })
+}
 
 test "a protected turn keeps new records out of a scan" with scenarios {
   script = put + """
