@@ -10,8 +10,9 @@ import ./marks { Mark, MarkFile }
 import ./values { Value }
 import ./waiting_line { Place }
 
-const file_name = "commits.log"
 const signature = "occ log 1\n"
+
+fn log_path(folder: Path) -> Path { "{folder}/commits.log" }
 
 // A nil among the writes removes that record.
 pub data Commit {
@@ -99,7 +100,7 @@ fn overwrite(edit values: Map<Text, Value>, writes: Map<Text, Value>) {
 
 // A log is made before its mark, so a mark with no log is damage.
 fn check_not_lost(folder: Path) {
-  if marks.exists(folder) and not io.exists("{folder}/{file_name}") { fail Damaged { offset: 0 } }
+  if marks.exists(folder) and not io.exists(log_path(folder)) { fail Damaged { offset: 0 } }
 }
 
 // Passes on each commit, without changing the store. It waits for the runs that came before it.
@@ -114,7 +115,7 @@ pub fn read<E>(folder: Path, visit: nonblocking fn(Commit) fails E) {
     io.File.lock returned _ and io.File.unlock never called
   } except [visit]
 
-  path: Path = "{folder}/{file_name}"
+  path = log_path(folder)
   _place = waiting_line.wait(folder, :reading) catch e { fail io.error(path, e.reason) }
 
   // A run that's opening the store may replace the log, and the old one would fall behind the mark.
@@ -125,7 +126,7 @@ pub fn read<E>(folder: Path, visit: nonblocking fn(Commit) fails E) {
 
   // A run that was killed may have left a batch or a copy's name unsynced, and a power cut mustn't
   // take back what has been shown. A sealed log needs no sync, so a disk that has none will do.
-  if not framing.ends_with_empty_frame(file) {
+  if not framing.is_sealed(file) {
     file.sync()
     io.sync_parent(path)
   }
@@ -172,16 +173,13 @@ pub fn open(folder: Path, visit: fn(Commit)) -> Writer {
   claim if succeeds { result.commits().is_empty() }
 
   // It doesn't rest on a sync of bytes that an earlier sync may have lost.
-  claim before replay(_, _, _) {
-    io.copy_file returned _ or framing.ends_with_empty_frame returned true
-  }
+  claim before replay(_, _, _) { io.copy_file returned _ or framing.is_sealed returned true }
 
   // It cuts off only what `replay` has found to be a torn end, or a seal that it then puts back.
   claim before io.Appender.cut_to(_, size) {
     last replay returned end
       and (size == end.offset
-        or (size == end.offset - framing.header_size
-          and framing.ends_with_empty_frame returned true))
+        or (size == end.offset - framing.header_size and framing.is_sealed returned true))
   }
 
   claim if succeeds { last replay returned end and result.file.size == end.offset }
@@ -192,7 +190,7 @@ pub fn open(folder: Path, visit: fn(Commit)) -> Writer {
     last replay returned end and result.mark_file.mark == end.mark
   }
 
-  path: Path = "{folder}/{file_name}"
+  path = log_path(folder)
   io.make_folders(folder)
   place = waiting_line.wait(folder, :running)
   _opening = io.lock("{folder}/")  // No other run may come between the copy and its use.
@@ -206,8 +204,8 @@ pub fn open(folder: Path, visit: fn(Commit)) -> Writer {
 
   // A run that didn't finish may have left a batch whose sync has failed. That reads back, but no
   // later sync saves it. Nor can it be cut off and added again, since it may have been reported.
-  is_sealed = framing.ends_with_empty_frame(file.file)
-  if not is_sealed {
+  was_sealed = framing.is_sealed(file.file)
+  if not was_sealed {
     check_frames(file.file, mark)  // A damaged log is left alone.
     io.copy_file(path, path)
     file = io.open_appender(path)
@@ -220,7 +218,7 @@ pub fn open(folder: Path, visit: fn(Commit)) -> Writer {
 
   mark_file = marks.create(folder, end.mark)
   first_mark: ProofOnly<Mark> = proof_only(end.mark)
-  if not is_sealed or discarded_bytes > 0 {
+  if not was_sealed or discarded_bytes > 0 {
     return Writer { file, mark_file, place, first_mark, discarded_bytes }
   }
 
@@ -254,7 +252,7 @@ pub fn Writer.save(edit self) {
   if not @unsaved.is_empty() { @write_batch() }
 }
 
-// Saves the last batch, and adds an empty frame, which shows that all before it has been synced.
+// Saves the last batch, and then a seal, which is the frame of a batch with no commits.
 pub fn Writer.seal(edit self) {
   proved require @is_sound()
   claim if succeeds { @has_saved((old self).commits()) }

@@ -2,6 +2,8 @@
 // a crash can tear only the last one. A bad frame with anything after it is therefore damage, and
 // so is one that's bad or missing though the file's mark covers it.
 //
+// A seal is a frame with no payload. At the file's end, it shows that all before it is synced.
+//
 // A header has the payload's size in 8 bytes, the payload's checksum in 4, and its own in 4.
 import crc
 import io
@@ -193,8 +195,8 @@ fn Reader.whole_payload(self, file: io.File) -> List<u8>? {
   payload
 }
 
-// If this is true, every payload in the file has been synced.
-pub fn ends_with_empty_frame(file: io.File) -> Bool {
+// True if the file ends with a seal.
+pub fn is_sealed(file: io.File) -> Bool {
   offset = Size.of(file.size() - header_size) else return false
   file.read_exact(offset, header_size) == encode(offset, [])
 }
