@@ -1,6 +1,6 @@
 // The file that keeps a store: every commit, in order. After a signature it has a frame for each
 // batch of commits that were synced together. Once a batch is synced, the store's mark covers it.
-part replaying, replaying_proofs
+part opening, replaying, replaying_proofs
 
 import bytes { Bytes }
 import crc
@@ -8,7 +8,7 @@ import io
 import ./framing { Damaged }
 import ./marks { Mark, MarkFile }
 import ./values { Value }
-import ./waiting_line { Place }
+import ./waiting_line { Place, Purpose }
 
 const signature = "occ log 1\n"
 
@@ -98,47 +98,11 @@ fn overwrite(edit values: Map<Text, Value>, writes: Map<Text, Value>) {
   }
 }
 
-// A log is made before its mark, so a mark with no log is damage.
-fn check_not_lost(folder: Path) {
-  if marks.exists(folder) and not io.exists(log_path(folder)) { fail Damaged { offset: 0 } }
-}
-
-// Passes on each commit, without changing the store. It waits for the runs that came before it.
-// Later runs wait for it, so `visit` mustn't wait for anything, such as a reader of its output.
-pub fn read<E>(folder: Path, visit: nonblocking fn(Commit) fails E) {
-  claim before replay(_, mark, _) { last marks.read returned found and found == mark } except [
-    visit,
-  ]
-
-  claim before replay(_, _, _) {
-    // So no run can add to the log, or cut it, while it's being read.
-    io.File.lock returned _ and io.File.unlock never called
-  } except [visit]
-
-  path = log_path(folder)
-  _place = waiting_line.wait(folder, :reading) catch e { fail io.error(path, e.reason) }
-
-  // A run that's opening the store may replace the log, and the old one would fall behind the mark.
-  _opening = io.lock("{folder}/", shared: true) catch e { fail io.error(path, e.reason) }
-  check_not_lost(folder)
-  file = io.open(path)
-  file.lock(shared: true)
-
-  // A run that was killed may have left a batch or a copy's name unsynced, and a power cut mustn't
-  // take back what has been shown. A sealed log needs no sync, so a disk that has none will do.
-  if not framing.is_sealed(file) {
-    file.sync()
-    io.sync_parent(path)
-  }
-
-  _ = replay(file, marks.read(folder), visit)
-}
-
 // The log, open for adding. Other runs and readers wait until it's dropped.
 pub program_only unique type Writer {
   file: io.Appender,
   mark_file: MarkFile,
-  place: Place,
+  place: Place,  // It's only here to be held.
   first_mark: ProofOnly<Mark>,
   pub readonly unsaved: List<u8> = [],
   pub readonly discarded_bytes: Size,  // The size of the torn end that was cut off.
@@ -164,74 +128,6 @@ pub spec fn Writer.has_saved(self, commits: [Commit]) -> Bool {
     and identical(commits_in(@saved), commits)
     and @batch.is_empty()
     and @unsaved.is_empty()
-}
-
-// Opens the log, or creates it, and passes on each commit that it has.
-pub fn open(folder: Path, visit: fn(Commit)) -> Writer {
-  // All that it found is durable before anything is added.
-  claim if succeeds { io.Appender.sync returned _ and result.is_sound() }
-  claim if succeeds { result.commits().is_empty() }
-
-  // It doesn't rest on a sync of bytes that an earlier sync may have lost.
-  claim before replay(_, _, _) { io.copy_file returned _ or framing.is_sealed returned true }
-
-  // It cuts off only what `replay` has found to be a torn end, or a seal that it then puts back.
-  claim before io.Appender.cut_to(_, size) {
-    last replay returned end
-      and (size == end.offset
-        or (size == end.offset - framing.header_size and framing.is_sealed returned true))
-  }
-
-  claim if succeeds { last replay returned end and result.file.size == end.offset }
-
-  // It holds the log to the store's mark, and leaves a mark that covers all that it found.
-  claim before replay(_, mark, _) { last marks.read returned found and found == mark }
-  claim if succeeds {
-    last replay returned end and result.mark_file.mark == end.mark
-  }
-
-  path = log_path(folder)
-  io.make_folders(folder)
-  place = waiting_line.wait(folder, :running)
-  _opening = io.lock("{folder}/")  // No other run may come between the copy and its use.
-  check_not_lost(folder)
-  if not io.exists(path) {
-    io.save_new(path, signature) catch io.Error { reason: :exists, .. } {}
-  }
-
-  var file = io.open_appender(path)
-  mark = marks.read(folder)
-
-  // A run that didn't finish may have left a batch whose sync has failed. That reads back, but no
-  // later sync saves it. Nor can it be cut off and added again, since it may have been reported.
-  was_sealed = framing.is_sealed(file.file)
-  if not was_sealed {
-    check_frames(file.file, mark)  // A damaged log is left alone.
-    io.copy_file(path, path)
-    file = io.open_appender(path)
-  }
-
-  end = replay(file.file, mark, visit)
-  discarded_bytes = file.size - end.offset
-  file.cut_to(end.offset)
-  file.sync()
-
-  mark_file = marks.create(folder, end.mark)
-  first_mark: ProofOnly<Mark> = proof_only(end.mark)
-  if not was_sealed or discarded_bytes > 0 {
-    return Writer { file, mark_file, place, first_mark, discarded_bytes }
-  }
-
-  rewrite_seal(edit file)
-  Writer { file, mark_file, place, first_mark, discarded_bytes, saved: proof_only([[]]) }
-}
-
-// All that's before a seal was synced, but the seal's own sync may have failed.
-fn rewrite_seal(edit file: io.Appender) {
-  start = file.size - framing.header_size
-  file.cut_to(start)
-  file.add(framing.encode(start, []))
-  file.sync()
 }
 
 // Adds a commit to the batch that `save` will write.
