@@ -8,9 +8,6 @@ import system { Disk }
 
 const lane_size = 1 << 60
 const notice_after = 10s
-const shortest_pause = 1ms
-const longest_pause = 32ms
-const near_front = 16
 
 // A run holds its number in both lanes, so that a reader can tell it from other readers.
 table Lane | start: Int {
@@ -33,20 +30,14 @@ pub fn wait(path: Path, purpose: Purpose) -> Place {
   place.lock(:shared)
 
   started = Clock.monotonic()
-  var pause = shortest_pause, has_told = false
+  var pace = Pace {}, has_told = false
   while place.is_behind(1) {
     if not has_told and Clock.monotonic() - started >= notice_after {
       place.tell_of_wait()
       has_told = true
     }
 
-    // A long wait costs little, and yet a long line moves up quickly.
-    if place.is_behind(near_front) {
-      _ = Timer.sleep(longest_pause)
-    } else {
-      _ = Timer.sleep(pause)
-      pause = min(pause + pause / 64, longest_pause)
-    }
+    pace.sleep(place)
   }
 
   place
@@ -54,6 +45,10 @@ pub fn wait(path: Path, purpose: Purpose) -> Place {
 
 // Returns a number above all that are held. Two commands that come at once may get the same one,
 // and then the store's locks choose between them.
+//
+// The system only says whether some number in a range is held, so this has to search. Numbers keep
+// rising for as long as the line isn't empty, so it doubles its stride to get there in few tries,
+// and goes back to 1 once it has overshot.
 fn next_number(folder: io.Folder) -> Int {
   var number = 0, stride = 1
   loop {
@@ -95,5 +90,24 @@ fn is_held(folder: io.Folder, lane: Lane, first: Int, end: Int) -> Bool {
     :locked => true
     :unlocked => false
     :failed(reason) => fail folder.error("", reason)
+  }
+}
+
+const shortest_pause = 1ms
+const longest_pause = 32ms
+const pause_growth = 64  // Each pause is longer than the last by one part in this many.
+const near_front = 16    // In places.
+
+// How often a waiting command looks at the line, since nothing wakes it when its turn comes.
+type Pace { pause: Duration = shortest_pause }
+
+// Far back in the line it seldom looks. Near the front it starts by looking often, so that a long
+// line moves up quickly, and slowly eases off, so that a long wait costs little.
+fn Pace.sleep(edit self, place: Place) {
+  if place.is_behind(near_front) {
+    _ = Timer.sleep(longest_pause)
+  } else {
+    _ = Timer.sleep(@pause)
+    @pause = min(@pause + @pause / pause_growth, longest_pause)
   }
 }
