@@ -99,28 +99,28 @@ pub fn Attempt.step(edit self, store: Store) -> Access? {
 
   claim (old @reads).leads_to(@reads, store)
 
-  match copy @machine.request {
+  access: Access = match copy @machine.request {
     :get(key) => {
       value = @writes.get(key) else @reads.get(key, store)
       @machine = machine.resume(@machine, value)
-      @so_far = proof_only(Completed { call: @call, steps: @so_far.steps + 1 })
       :got(key, value)
     }
     :put(key, value) => {
       @writes[key] = value
       @machine = machine.resume(@machine, :nil)
-      @so_far = proof_only(Completed { call: @call, steps: @so_far.steps + 1 })
       :put(key, value)
     }
     :scan(prefix) => {
-      rows = scan(prefix, edit @reads, @writes, store)
+      rows = scan_rows(prefix, edit @reads, @writes, store)
       count = rows.size
       @machine = machine.resume_scan(@machine, rows)
-      @so_far = proof_only(Completed { call: @call, steps: @so_far.steps + 1 })
       :scanned(prefix, count)
     }
-    :commit | :abort(_) => none
+    :commit | :abort(_) => return none
   }
+
+  @so_far = proof_only(Completed { call: @call, steps: @so_far.steps + 1 })
+  access
 }
 
 spec fn asks_for(request: Request, key: Text) -> Bool {
@@ -132,10 +132,15 @@ spec fn asks_for(request: Request, key: Text) -> Bool {
 }
 
 // Reads all that's under the prefix, and returns the records there as the attempt sees them.
-fn scan(prefix: Str, edit seen: Reads, writes: Map<Text, Value>, store: Store) -> List<Row> {
+fn scan_rows(prefix: Str, edit seen: Reads, writes: Map<Text, Value>, store: Store) -> List<Row> {
   claim (old seen).leads_to(seen, store)
   claim seen.scans.last() is some(scan) and scan.since == store.last_commit and every key: Text {
     scan.covers(key) == (key.starts_with(prefix) and not writes.has(key))
+  }
+
+  claim every key: Text {
+    (seen.value_of(key) is not none)
+      == ((old seen).value_of(key) is not none or (key.starts_with(prefix) and not writes.has(key)))
   }
 
   claim every records: SpecMap<Text, Value> {
@@ -150,10 +155,10 @@ fn scan(prefix: Str, edit seen: Reads, writes: Map<Text, Value>, store: Store) -
     }
   }
 
-  written = keys_under(prefix, writes)
+  written = touched_keys(prefix, writes)
   seen.scan(prefix, Set.of(written), store)
 
-  var keys = keys_under(prefix, seen.records) + written
+  var keys = touched_keys(prefix, seen.records) + written
   keys.sort()
   keys.dedup()
   prove every key: Text {
@@ -210,7 +215,9 @@ fn rows_at(keys: [Text], records: Map<Text, Record>, writes: Map<Text, Value>) -
   rows
 }
 
-fn keys_under<V>(prefix: Str, map: Map<Text, V>) -> List<Text> {
+// Returns the keys under the prefix that are among an attempt's reads, or its writes. That includes
+// those that it found missing or has deleted.
+fn touched_keys<V>(prefix: Str, map: Map<Text, V>) -> List<Text> {
   claim every key: Text {
     result.has(key) == (map.has(key) and key.starts_with(prefix))
   }
