@@ -82,6 +82,8 @@ pub fn Reads.get(edit self, key: Text, store: Store) -> Value {
       }
   }
 
+  // A scan has already read this key, and if it's not in `records`, found nothing there. Recording
+  // it now would take whatever has been committed since, and the attempt would see the key change.
   if @scans.any(earlier => earlier.covers(key)) { return @records.get(key)?.value else :nil }
   @records.get_or_insert(key, store.get(key)).value
 }

@@ -155,5 +155,5 @@ fn note_writes(edit index: KeyIndex, writes: Map<Text, Value>, version: Size) {
       }
   }
 
-  for key, value in writes { index.put(key, Stamp { version, exists: value is not :nil }) }
+  for key, value in writes { index.put(key, Record { value, version }.stamp()) }
 }
