@@ -11,8 +11,6 @@ import ./output { OutputLost }
 import ./scripts
 import ./session
 
-const byte_order_mark: [u8; 3] = [0xef, 0xbb, 0xbf]
-
 // A durable record store, whose transactions run without locks and retry when they lose.
 type Command =
   | run(store: cli.File, script: cli.FileOrDash, RunOptions)  // run a script on a store
@@ -29,27 +27,13 @@ RunOptions is cli.Cli { turn_after as "--turn-after N", is_quiet as "-q --quiet"
 
 data UnreadableScript { cause: io.Error }
 
-// A lone CR ends a line too, but the scanner only knows LF and CR LF.
-fn replace_lone_crs(edit bytes: [u8]) {
-  for at in 0..bytes.size {
-    if bytes[at] == '\r' and bytes.get(at + 1) != '\n' { bytes[at] = '\n' }
-  }
-}
-
 // The whole script is checked before the store is opened, so a mistake in it changes nothing.
 fn read_script(file: cli.FileOrDash) -> scripts.Script {
-  var saved = io.reader_or_stdin(file.path()).read_all() catch cause {
+  source = io.reader_or_stdin(file.path()).read_all() catch cause {
     fail UnreadableScript { cause }
   }
 
-  replace_lone_crs(edit saved)
-  bytes = saved.strip_prefix(byte_order_mark) else saved[..]
-  text = bytes.utf8() else {
-    valid = bytes[..bytes.find_invalid_utf8() else panic("it isn't UTF-8")].utf8_lossy()
-    fail scan.new(valid).error_at(valid.size, "this isn't UTF-8")
-  }
-
-  scripts.parse(text)
+  scripts.parse(source)
 }
 
 fn perform(command: Command) {

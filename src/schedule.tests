@@ -80,7 +80,7 @@ fn Model.check(edit self, id: Id, outcome: Outcome) {
 
 // Runs the jobs in an order that the seed chooses, and checks every event against the model.
 fn check_run(jobs: [Job], seed: u64, turn_after: LossLimit) {
-  script = scripts.parse(script_of(jobs, seed))
+  script = scripts.parse(script_of(jobs, seed).bytes)
   var running = Engine.new(Store.new(Map(), 0, script.has_scans), turn_after)
   var model = Model { turn_after, watched: jobs.map(job => Watched { job }) }
   for report in reports_of(script.commands, edit running) {

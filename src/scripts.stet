@@ -6,6 +6,8 @@ import ./machine { Call, Procedure }
 import ./tokens
 import ./values { Value }
 
+const byte_order_mark: [u8; 3] = [0xef, 0xbb, 0xbf]
+
 pub type Command = begin(Call) | step(Id, count: Int) | commit(Id) | finish
 
 // `names` has the name of each transaction, at its id.
@@ -13,7 +15,10 @@ pub data Script { names: List<Text>, commands: List<Command>, has_scans: Bool }
 
 type Parser { procedures: Map<Text, Frozen<Procedure>> = Map(), ids: Map<Text, Id> = Map() }
 
-pub fn parse(text: Str) -> Script {
+// Reads a script from the bytes of its file.
+pub fn parse(take source: List<u8>) -> Script {
+  replace_lone_crs(edit source)
+  text = decode(source)
   lines = LineIndex.new(text)
   var input = tokens.scanner(text), parser = Parser {}, commands = List<Command>()
   while input.skip_to_token() is not none {
@@ -26,6 +31,22 @@ pub fn parse(text: Str) -> Script {
 
   has_scans = parser.procedures.any((_, procedure) => procedure.has_scans())
   Script { names: parser.ids.keys(), commands, has_scans }
+}
+
+// A lone CR ends a line too, but the scanner only knows LF and CR LF.
+fn replace_lone_crs(edit bytes: [u8]) {
+  for at in 0..bytes.size {
+    if bytes[at] == '\r' and bytes.get(at + 1) != '\n' { bytes[at] = '\n' }
+  }
+}
+
+// Returns the text that follows any byte-order mark, so columns count from after it.
+fn decode(source: [u8]) -> Str {
+  bytes = source.strip_prefix(byte_order_mark) else source
+  bytes.utf8() else {
+    valid = bytes[..bytes.find_invalid_utf8() else panic("it isn't UTF-8")].utf8_lossy()
+    fail scan.new(valid).error_at(valid.size, "this isn't UTF-8")
+  }
 }
 
 fn Parser.define(edit self, edit input: Scanner, lines: LineIndex) {

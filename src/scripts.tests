@@ -13,14 +13,14 @@ const sample = """
   """
 
 test "a script's transactions are numbered in the order that they begin" {
-  script = parse(sample)
+  script = parse(sample.bytes)
   expect script.names == ["a", "b"]
   expect script.commands[0] is :begin(call) and call.literal() == `move("x", -1)`
   expect script.commands[2..] == [:step(1, 1), :step(0, 12), :commit(1), :finish]
 }
 
 fn mistake_in(second_line: Str) -> Text {
-  _ = parse("proc p(x) \{}  begin t p(1)\n{second_line}") catch e {
+  _ = parse("proc p(x) \{}  begin t p(1)\n{second_line}".bytes) catch e {
     return "{e.line}:{e.column}: {e.message}"
   }
 
@@ -39,11 +39,22 @@ test mistake_in {
   "step u"           => "2:6: u hasn't begun"
   "step t 0"         => "2:8: the number of steps must be at least 1"
   "commit finish"    => "2:8: expected a transaction, but finish is a reserved word"
+  "# note\rstep u"   => "3:6: u hasn't begun"
   "stept"            => "2:1: expected proc, begin, step, commit or finish"
 }
 
+test "a byte-order mark is skipped, and bytes that aren't UTF-8 are a mistake" {
+  expect parse(concat([byte_order_mark, sample])).names == ["a", "b"]
+  expect parse(concat([byte_order_mark, "# é", [0xff]])) fails scan.ParseError {
+    line: 1,
+    column: 4,
+    message: "this isn't UTF-8",
+    ..,
+  }
+}
+
 test "only a script with a loop has scans" {
-  expect parse(sample).has_scans and not parse("proc scan(for) \{ in = for }").has_scans
+  expect parse(sample.bytes).has_scans and not parse("proc scan(for) \{ in = for }".bytes).has_scans
 }
 
 test "a script with any byte damaged is refused, or else its calls can run" {
@@ -51,9 +62,8 @@ test "a script with any byte damaged is refused, or else its calls can run" {
     for byte in " \"()\{}-+?=1x".bytes {
       var damaged = copy sample.bytes
       damaged[at] = byte
-      text = damaged.utf8() else continue
-      script = parse(text) catch e {
-        expect e.offset <= text.size
+      script = parse(damaged) catch e {
+        expect e.offset <= damaged.size
         continue
       }
 

@@ -10,7 +10,7 @@ const procedures = """
   """
 
 fn transcript_of(commands: Str, turn_after: LossLimit = 3, is_quiet: Bool = false) -> Text {
-  script = scripts.parse(procedures + commands)
+  script = scripts.parse(concat([procedures, commands]))
   var running = Engine.new(Store.new(Map(), 0, script.has_scans), turn_after)
   var transcript = Transcript.new(script.names, is_quiet), out = ""
   for report in reports_of(script.commands, edit running) { transcript.add(report, edit out) }
