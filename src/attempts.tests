@@ -1,18 +1,7 @@
-import ./helpers { call_of }
-
-fn store_with_a() -> Store { Store.new(Map.of_pairs([("a", Value.number(1))]), 5) }
-
-// Runs the statements up to their commit.
-fn attempt_at(statements: Str, store: Store) -> Attempt {
-  var attempt = Attempt.new(call_of(statements))
-  while attempt.step(store) is not none {}
-  attempt
-}
-
-fn commit(statements: Str, edit store: Store) { store.commit(attempt_at(statements, store)) }
+import ./helpers { attempt_at, call_of, commit, store_with }
 
 test "writes are private until the commit, but their writer sees them" {
-  var store = store_with_a()
+  var store = store_with(["a"])
   attempt = attempt_at(`write("a", 2)  write("b", read("a") * 10)`, store)
   expect store.get("a").value == :number(1) and store.get("b").value == :nil
   expect attempt.reads.is_empty()
@@ -22,7 +11,7 @@ test "writes are private until the commit, but their writer sees them" {
 }
 
 test "a record that's read twice gives the same value, and the change is still caught" {
-  var store = store_with_a(), attempt = Attempt.new(call_of(`x = read("a") + read("a")`))
+  var store = store_with(["a"]), attempt = Attempt.new(call_of(`x = read("a") + read("a")`))
   expect attempt.step(store) == :got("a", :number(1))
   commit(`write("a", 2)`, edit store)
   expect attempt.step(store) == :got("a", :number(1))
@@ -31,7 +20,7 @@ test "a record that's read twice gives the same value, and the change is still c
 
 // Returns the conflict of an attempt that read a and the missing b before these commits.
 fn conflict_after(first: Str, second: Str) -> Text {
-  var store = store_with_a()
+  var store = store_with(["a"])
   attempt = attempt_at(`x = read("a")  y = read("b")  write("c", 1)`, store)
   commit(first, edit store)
   commit(second, edit store)

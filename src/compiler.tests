@@ -1,13 +1,11 @@
-import ./machine { Call, Row }
+import ./helpers { call_of }
+import ./machine { Row }
 
 // Runs the statements with x = 7, where every record reads as nil, and lists their requests.
 // A scan of "a" finds two records, and any other finds none.
 fn requests(statements: Str) -> Text {
-  text = "(x) \{ {statements} }"
-  var input = tokens.scanner(text)
-  procedure = compile("p", edit input, LineIndex.new(text)) catch e { return e.message }
-  var running = machine.start(Call { procedure: Frozen.of(procedure), arguments: [:number(7)] })
-  var listed = ""
+  call = call_of(statements, [("x", :number(7))]) catch e { return e.message }
+  var running = machine.start(call), listed = ""
   loop {
     match running.request {
       :get(key) => listed.add("get {key}; ")

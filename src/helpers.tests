@@ -1,6 +1,8 @@
+// What the tests of several modules share.
 import bytes
 import crc
 import scan
+import ./attempts { Attempt }
 import ./commit_log { Commit }
 import ./compiler
 import ./engine { Engine }
@@ -8,15 +10,32 @@ import ./framing
 import ./machine { Call }
 import ./schedule { Listener, Report }
 import ./scripts { Command }
+import ./store { Store }
 import ./tokens
+import ./values { Value }
 
-// Returns a call of a procedure that has these statements, and no parameters.
-pub fn call_of(statements: Str) -> Call {
-  text = "() \{ {statements} }"
+// Returns a call of a procedure that has these statements. Each argument comes with its parameter's
+// name. It fails if the statements have a mistake.
+pub fn call_of(statements: Str, arguments: [(Str, Value)] = []) -> Call {
+  text = "({arguments.map(((name, _)) => name).join(", ")}) \{ {statements} }"
   var input = tokens.scanner(text)
-  procedure = compiler.compile("p", edit input, scan.LineIndex.new(text)) catch e { panic("{e}") }
-  Call { procedure: Frozen.of(procedure), arguments: [] }
+  procedure = compiler.compile("p", edit input, scan.LineIndex.new(text))
+  Call { procedure: Frozen.of(procedure), arguments: arguments.map(((_, value)) => value) }
 }
+
+// Returns a store that has had five commits, and has the number 1 under each key.
+pub fn store_with(keys: [Text], can_scan: Bool = false) -> Store {
+  Store.new(Map.of(keys, key => (copy key, Value.number(1))), 5, can_scan)
+}
+
+// Runs the statements up to their commit.
+pub fn attempt_at(statements: Str, store: Store) -> Attempt {
+  var attempt = Attempt.new(call_of(statements))
+  while attempt.step(store) is not none {}
+  attempt
+}
+
+pub fn commit(statements: Str, edit store: Store) { store.commit(attempt_at(statements, store)) }
 
 type Recording { reports: List<Report> = [] }
 

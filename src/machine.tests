@@ -1,12 +1,12 @@
 // Makes a call with one argument and one more variable. Each operation has a line of its own.
-fn call_of(argument: Value, operations: [Operation]) -> Call {
+fn assemble(argument: Value, operations: [Operation]) -> Call {
   code = List.filled_by(operations.size, i => Instruction { operation: operations[i], line: i + 1 })
   procedure = Procedure { name: "p", parameter_count: 1, variable_count: 2, code }
   Call { procedure: Frozen.of(procedure), arguments: [argument] }
 }
 
 test "a machine stops at each read and write, and then asks to commit" {
-  var machine = start(call_of(Value.of_text("k"), [
+  var machine = start(assemble(Value.of_text("k"), [
     :load(0),
     :read_record,
     :store(1),
@@ -24,9 +24,9 @@ test "a machine stops at each read and write, and then asks to commit" {
 
 test "a condition chooses a branch, and has to be true or false" {
   code: List<Operation> = [:load(0), :jump_unless(4), :push(Value.of_text("yes")), :abort]
-  expect start(call_of(:truth(true), code)).request == :abort("yes")
-  expect start(call_of(:truth(false), code)).request == :commit
-  expect start(call_of(:number(1), code)).request
+  expect start(assemble(:truth(true), code)).request == :abort("yes")
+  expect start(assemble(:truth(false), code)).request == :commit
+  expect start(assemble(:number(1), code)).request
     == :abort("line 2: a condition must be true or false, not 1")
 }
 
@@ -37,10 +37,10 @@ test "only nil is replaced by a fallback" {
     :push(Value.of_text("other")),
     :read_record,
   ]
-  expect start(call_of(:nil, code)).request == :get("other")
-  expect start(call_of(Value.of_text(""), code)).request == :get("")
-  expect start(call_of(:truth(false), code)).request
+  expect start(assemble(:nil, code)).request == :get("other")
+  expect start(assemble(Value.of_text(""), code)).request == :get("")
+  expect start(assemble(:truth(false), code)).request
     == :abort("line 4: a key must be a text, not false")
 }
 
-expect call_of(Value.of_text("k"), []).literal() == `p("k")`
+expect assemble(Value.of_text("k"), []).literal() == `p("k")`

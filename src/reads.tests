@@ -1,19 +1,8 @@
-import ./attempts { Attempt }
-import ./helpers { call_of }
-
-fn store_with(keys: [Text]) -> Store {
-  Store.new(Map.of(keys, key => (copy key, Value.number(1))), 5, can_scan: true)
-}
-
-fn commit(statements: Str, edit store: Store) {
-  var attempt = Attempt.new(call_of(statements))
-  while attempt.step(store) is not none {}
-  store.commit(attempt)
-}
+import ./helpers { commit, store_with }
 
 // Returns the conflict of a scan of q/ that skips q/own, with commits before it and after it.
 fn conflict_of(before: Str, first: Str, second: Str) -> Text {
-  var store = store_with(["q/m"]), reads = Reads.new()
+  var store = store_with(["q/m"], can_scan: true), reads = Reads.new()
   commit(before, edit store)
   reads.scan("q/", Set.of(["q/own"]), store)
   commit(first, edit store)
@@ -34,7 +23,7 @@ test conflict_of {
 }
 
 test "a conflict is about the earliest stale read or scan" {
-  var store = store_with(["b/1", "d/1"]), reads = Reads.new()
+  var store = store_with(["b/1", "d/1"], can_scan: true), reads = Reads.new()
   _ = reads.get("e", store)
   reads.scan("d/", Set(), store)
   reads.scan("c/", Set(), store)
@@ -48,7 +37,7 @@ test "a conflict is about the earliest stale read or scan" {
 }
 
 test "a key keeps the value or the absence that was first seen" {
-  var store = store_with(["a/1", "a/x/1"]), reads = Reads.new()
+  var store = store_with(["a/1", "a/x/1"], can_scan: true), reads = Reads.new()
   _ = reads.get("a/1", store)
   reads.scan("a/x/", Set(), store)
   commit(`delete("a/1")  write("a/x/1", 2)  write("a/x/2", 2)  write("a/2", 2)`, edit store)
