@@ -5,13 +5,14 @@ import scan
 import ./attempts { Attempt }
 import ./commit_log { Commit }
 import ./compiler
-import ./engine { Engine }
+import ./engine { Engine, LossLimit }
 import ./framing
 import ./machine { Call }
 import ./schedule { Listener, Report }
-import ./scripts { Command }
+import ./scripts
 import ./store { Store }
 import ./tokens
+import ./transcript { Transcript }
 import ./values { Value }
 
 // Returns a call of a procedure that has these statements. Each argument comes with its parameter's
@@ -47,11 +48,19 @@ Recording is Listener {
   }
 }
 
-// Runs the commands, and returns all that was reported.
-pub fn reports_of(commands: [Command], edit running: Engine) -> List<Report> {
+// What a script reported and printed, and the store that it left.
+pub data Played { reports: List<Report>, output: Text, store: Store }
+
+// Runs a script on an empty store, in memory.
+pub fn play(text: Str, turn_after: LossLimit, is_quiet: Bool = false) -> Played {
+  script = scripts.parse(text.bytes)
+  var running = Engine.new(Store.new(Map(), 0, script.has_scans), turn_after)
   var recording = Recording {}
-  schedule.run(commands, edit running, edit recording)
-  recording.reports
+  schedule.run(script.commands, edit running, edit recording)
+
+  var lines = Transcript.new(script.names, is_quiet), output = ""
+  for report in recording.reports { lines.add(report, edit output) }
+  Played { reports: recording.reports, output: output + lines.summary(), store: running.store }
 }
 
 // Gives the commit arguments that spell a frame's header, if its own frame is at `start`.

@@ -1,5 +1,8 @@
-// Checks the rules from outside. It reads only what a run prints, runs each winner alone, and so
-// knows what `log` and `dump` have to print afterward.
+// The tests' model of the rules, which shares no code with the engine. It reads only what a run
+// prints, runs each winner alone, and so knows what has to be stored afterward.
+//
+// schedule.tests holds the engine's own commits and records to it. scenes/interleavings.tests does
+// the same for what `log` and `dump` print, after two runs and power cuts.
 import ./jobs { Job, Writes }
 
 // A commit, as a retry would name it.
@@ -34,7 +37,8 @@ fn Watched.count_under(self, prefix: Str) -> Int {
 }
 
 pub type Onlooker {
-  records: Map<Text, Int> = Map(),
+  pub readonly records: Map<Text, Int> = Map(),
+  pub readonly commits: List<Writes> = [],
   last_changes: Map<Text, Change> = Map(),
   log_lines: List<Text> = [],
   open: Map<Text, Watched> = Map(),
@@ -63,10 +67,10 @@ pub fn Onlooker.watch(edit self, jobs: [Job], turn_after: Int, output: Str) {
 }
 
 fn Onlooker.follow(edit self, name: Str, news: Str, turn_after: Int) {
-  seen = copy @open[name]
+  (job, losses) = (@open[name].job, @open[name].losses)
   words = news.words().list()
   match words[0] {
-    "begins" => expect news == "begins {seen.job.literal()}"
+    "begins" => expect news == "begins {job.literal()}"
     "reads" => {
       key = words[1].trim_chars("\"")
       @look(name, key, is_scan: false)
@@ -81,26 +85,28 @@ fn Onlooker.follow(edit self, name: Str, news: Str, turn_after: Int) {
     "writes" => @open[name].written[words[1].trim_chars("\"")] = words[3].to_int()
     "deletes" => @open[name].written[words[1].trim_chars("\"")] = none
     "commits" => {
-      expect @first_stale(seen) is none and news == "commits as #{@log_lines.size + 1}"
+      expect @first_stale(name) is none and news == "commits as #{@commits.size + 1}"
       expect not @must_wait(name)
-      @record(name, seen.job, seen.job.run_alone(edit @records) else panic("alone, it aborts"))
+      writes = job.run_alone(edit @records) else panic("alone, it aborts")
+      expect writes == @open[name].written
+      @record(name, job, writes)
       @end(name)
     }
     "aborts:" => {
-      expect @first_stale(seen) is none and seen.job.run_alone(edit @records) is none
+      expect @first_stale(name) is none and job.run_alone(edit @records) is none
       @end(name)
     }
     "retries:" => {
-      key = @first_stale(seen) else panic("nothing that it read has changed")
+      key = @first_stale(name) else panic("nothing that it read has changed")
       rival = "{@last_changes[key].transaction} in #{@last_changes[key].number}"
-      losses = seen.losses + 1
-      reward = if losses == turn_after { ", which earns a protected turn" } else { "" }
-      expect news == "retries: \"{key}\" was changed by {rival} (loss {losses}{reward})"
-      expect @holder != name and losses <= turn_after and not @must_wait(name)
-      @open[name] = Watched { job: seen.job, losses }
+      count = losses + 1
+      reward = if count == turn_after { ", which earns a protected turn" } else { "" }
+      expect news == "retries: \"{key}\" was changed by {rival} (loss {count}{reward})"
+      expect @holder != name and count <= turn_after and not @must_wait(name)
+      @open[name] = Watched { job, losses: count }
     }
     "starts" => {
-      expect @holder is none and seen.losses == turn_after
+      expect @holder is none and losses == turn_after
       @holder = name
     }
     else => {
@@ -123,7 +129,7 @@ fn Onlooker.must_wait(self, name: Str) -> Bool {
 
 fn Onlooker.look(edit self, name: Str, target: Str, is_scan: Bool) {
   edit seen = @open[name]
-  commits_before = @log_lines.size
+  commits_before = @commits.size
   seen.looks.push(Look {
     target,
     is_scan,
@@ -133,8 +139,8 @@ fn Onlooker.look(edit self, name: Str, target: Str, is_scan: Bool) {
   })
 }
 
-fn Onlooker.first_stale(self, seen: Watched) -> Text? {
-  for look in seen.looks {
+fn Onlooker.first_stale(self, name: Str) -> Text? {
+  for look in @open[name].looks {
     changed = @last_changes.filter((key, change) => {
       change.number > look.commits_before and look.has_read(key)
     })
@@ -146,7 +152,8 @@ fn Onlooker.first_stale(self, seen: Watched) -> Text? {
 }
 
 fn Onlooker.record(edit self, name: Str, job: Job, writes: Writes) {
-  number = @log_lines.size + 1
+  @commits.push(writes)
+  number = @commits.size
   for key, _ in writes { @last_changes[key] = Change { transaction: name, number } }
   listed = writes.map((key, value) => "\"{key}\" = {literal(value)}").join(", ")
   effect = if writes.is_empty() { "no writes" } else { listed }

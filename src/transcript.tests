@@ -1,7 +1,5 @@
-import ./engine { Engine, LossLimit }
-import ./helpers { reports_of }
-import ./scripts
-import ./store { Store }
+import ./engine { LossLimit }
+import ./helpers { play }
 
 const procedures = """
   proc bump(key) \{ write(key, read(key) ?? 0 + 1) }
@@ -10,11 +8,7 @@ const procedures = """
   """
 
 fn transcript_of(commands: Str, turn_after: LossLimit = 3, is_quiet: Bool = false) -> Text {
-  script = scripts.parse(concat([procedures, commands]))
-  var running = Engine.new(Store.new(Map(), 0, script.has_scans), turn_after)
-  var transcript = Transcript.new(script.names, is_quiet), out = ""
-  for report in reports_of(script.commands, edit running) { transcript.add(report, edit out) }
-  out + transcript.summary().trim_end()
+  play(procedures + commands, turn_after, is_quiet).output.trim_end()
 }
 
 test "what a script leaves open is finished in rounds, and a retry names its record" {
