@@ -2,6 +2,7 @@
 # Scans at full size, on one store. Each run takes a few seconds, and would take many minutes if a
 # scan or its validation went through records, removed keys or commits that it has no need of.
 set -eu
+. "$(dirname "$0")/helpers.sh"
 
 # Runs the script on standard input, and checks the counts in its last line.
 run() {
@@ -9,12 +10,7 @@ run() {
   test "$(tail -n 1 out)" = "done: $1, 0 protected turns"
 }
 
-awk 'BEGIN {
-  printf "proc fill(group) {"
-  for (i = 0; i < 10; i++) printf " write(\"r/\" ++ group ++ \"/%d\", 1)", i
-  print " }"
-  for (i = 0; i < 100000; i++) print "begin t" i " fill(" i ") commit t" i
-}' | run "100,000 commits, 0 aborts, 0 retries"
+million_records r/ | run "100,000 commits, 0 aborts, 0 retries"
 
 # One transaction rewrites a million records.
 echo 'proc raise() { for key, value in scan("r/") { write(key, value + 1) } } begin t raise()' |

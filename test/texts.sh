@@ -2,13 +2,9 @@
 # Loops with texts, on a million records. Each takes about as long as one with numbers, and would
 # take 20 times that or more if each pass paid for the whole of a long text.
 set -eu
+. "$(dirname "$0")/helpers.sh"
 
-awk 'BEGIN {
-  printf "proc fill(group) {"
-  for (i = 0; i < 10; i++) printf " write(\"r/\" ++ group ++ \"%d\", 1)", i
-  print " }"
-  for (i = 100000; i < 200000; i++) print "begin t" i " fill(" i ") commit t" i
-}' | "$PROGRAM" run db - --quiet > /dev/null
+million_records r/ | "$PROGRAM" run db - --quiet > /dev/null
 
 # Runs a procedure that has these statements, and has to abort with this reason. A third word is
 # the text that it gets as `given`.

@@ -1,11 +1,9 @@
 #!/bin/sh
 # A listing whose output goes unread mustn't keep a run out, or show that run's commit.
 set -eu
+. "$(dirname "$0")/helpers.sh"
 
-awk 'BEGIN {
-  print "proc put(key) { write(key, 1) }"
-  for (i = 0; i < 20000; i++) printf "begin t%d put(\"r/%07d\") commit t%d\n", i, i, i
-}' | "$PROGRAM" run db - --quiet > /dev/null
+make_commits 20000
 
 for listing in dump log; do
   "$PROGRAM" $listing db > expected

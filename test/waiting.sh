@@ -1,11 +1,9 @@
 #!/bin/sh
 # Real commands at once, on one store. None may be kept out by others that keep coming.
 set -eu
+. "$(dirname "$0")/helpers.sh"
 
-awk 'BEGIN {
-  print "proc put(key) { write(key, 1) }"
-  for (i = 0; i < 200000; i++) printf "begin t%d put(\"r/%07d\") commit t%d\n", i, i, i
-}' | "$PROGRAM" run db - --quiet > /dev/null
+make_commits 200000
 echo 'proc one() { write("a", 1) } begin t one()' > one.occ
 
 # Runs the second command five times, among four loops of the first. Each time, a loop can end the
