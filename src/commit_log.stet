@@ -10,9 +10,11 @@ import ./marks { Mark, MarkFile }
 import ./values { Value }
 import ./waiting_line { Place, Purpose }
 
+const file_name = "commits.log"
 const signature = "occ log 1\n"
 
-fn log_path(folder: Path) -> Path { "{folder}/commits.log" }
+// The name is interpolated, since only then is a link that leads out of the folder refused.
+fn log_path(folder: Path) -> Path { "{folder}/{file_name}" }
 
 // A nil among the writes removes that record.
 pub data Commit {

@@ -1,3 +1,4 @@
+import file_details
 import system { FakeDisk }
 import ./helpers { spelling_header }
 
@@ -88,6 +89,15 @@ test "damage to any byte before the seal is refused, and the file is left as it 
     expect open("db", _ => {}) fails Damaged { .. }
     expect Fs.files[path] == damaged
   }
+}
+
+test "a file that links out of the store's folder is refused" {
+  name = each("commits.log", "commits.mark")
+  save_batch([commit_of(1)], is_sealed: true)
+  io.rename("db/{name}", "outside")
+  file_details.make_symlink("../outside", "db/{name}")
+  expect commits_in_log() fails io.Error { reason: :denied, .. }
+  expect open("db", _ => {}) fails io.Error { reason: :denied, .. }
 }
 
 test "a gap in the commits' numbers is damage" {
