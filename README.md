@@ -1,25 +1,48 @@
 # occ
 
-A durable record store with optimistic transactions. A script interleaves calls of small procedures,
-which take no locks and write in private. At its commit, a transaction loses if a record that it read
-has changed, and then reruns. After three losses it gets a protected turn, during which commits that
-would change what it has read are held back. The winners go into a log that survives a kill or a power cut.
+occ is a durable record store, for transactions that should seldom have to wait. You give it a script, which
+defines small procedures and interleaves calls of them. Each call is a transaction, which takes no locks and
+writes in private. At its commit, it loses if a record that it read has changed, and then reruns. After three
+losses it gets a protected turn, during which commits that would change what it has read are held back. The
+winners go into a log that survives a kill or a power cut.
+
+The rules of transactions are proved, and what the program does on a failing disk is mostly tested. See
+[What's proved, and what's tested](#whats-proved-and-whats-tested), [Time and memory](#time-and-memory) and
+[Limits](#limits).
+
+## Running a script
+
+In this script, two transactions add 1 to the same record, and neither addition is lost:
+
+    $ cat examples/counter.occ
+    proc bump(key) { write(key, read(key) ?? 0 + 1) }
+
+    begin a bump("n")
+    begin b bump("n")
+    step a    # a reads n,
+    commit b  # then b changes it,
+    commit a  # so a loses and starts again.
+
+Build the program, run the script on a new store, and print that store's records:
 
     $ stet build -o tmp/occ
-    $ tmp/occ run tmp/bank examples/bank.occ --turn-after 1 --quiet
-    opening commits as #1
-    tip commits as #2
-    rent retries: "ann" was changed by tip in #2 (loss 1, which earns a protected turn)
-    rent starts its protected turn
-    gift is held back by the protected turn of rent
-    rent commits as #3
-    gift retries: "ann" was changed by rent in #3 (loss 1, which earns a protected turn)
-    gift starts its protected turn
-    gift aborts: ann has only 35
-    done: 3 commits, 1 abort, 2 retries, 2 protected turns
-    $ tmp/occ dump tmp/bank
-    "ann" = 35
-    "bob" = 70
+    $ tmp/occ run tmp/counter examples/counter.occ
+    a begins bump("n")
+    b begins bump("n")
+    a reads "n" = nil
+    b reads "n" = nil
+    b writes "n" = 1
+    b commits as #1
+    a writes "n" = 1
+    a retries: "n" was changed by b in #1 (loss 1)
+    a reads "n" = 1
+    a writes "n" = 2
+    a commits as #2
+    done: 2 commits, 0 aborts, 1 retry, 0 protected turns
+    $ tmp/occ dump tmp/counter
+    "n" = 2
+
+To see a protected turn and an abort, run examples/bank.occ with `--turn-after 1`.
 
 | Command | What it does |
 |-|-|
@@ -32,11 +55,7 @@ for a store that's damaged or can't be used, and 4 if output was lost. An abort 
 
 ## Scripts
 
-    proc bump(key) { write(key, read(key) ?? 0 + 1) }  # A comment.
-    begin a bump("n")
-    begin b bump("n")
-    step a
-    commit b
+A script is a list of these commands, which are carried out in order.
 
 | Command | What it does |
 |-|-|
@@ -62,17 +81,30 @@ A `++` whose result would have more than 1,048,576 bytes of UTF-8 aborts its tra
 `for KEY, VALUE in scan(PREFIX) { … }` runs its block once for each record whose key starts with the text
 PREFIX, in `dump`'s order. The prefix `""` matches every record. A loop can't be inside another.
 
+A scan is one step, and prints a line like `check scans "acct/": 2 records`. It sees its transaction's earlier
+writes and deletes, and nothing that the block does changes what it found. It counts as a read of every key
+under the prefix that the transaction hadn't written, even one with no record. So this audit loses to a
+deposit that opens an account after its scan, and its rerun finds all 150:
+
+    $ cat examples/audit.occ
+    proc deposit(account, amount) {
+      write(account, read(account) ?? 0 + amount)
+    }
+
     proc audit() {
       total = 0
       for account, balance in scan("acct/") { total = total + balance }
       write("total", total)
     }
 
-A scan is one step, and prints a line like `check scans "acct/": 2 records`. It sees its transaction's earlier
-writes and deletes, and nothing that the block does changes what it found. It counts as a read of every key
-under the prefix that the transaction hadn't written, even one with no record. So this audit loses to a
-deposit that opens an account after its scan, and its rerun finds all 150:
+    begin first deposit("acct/ann", 120)
+    commit first
 
+    begin check audit()
+    step check                    # It scans the accounts,
+    begin second deposit("acct/cy", 30)
+    commit second                 # and this opens another,
+    commit check                  # so it loses and starts again.
     $ tmp/occ run tmp/audit examples/audit.occ --quiet
     first commits as #1
     second commits as #2
@@ -135,9 +167,11 @@ log is gone and you need a backup, or its first line is damaged. Then copy it wi
 
 ## What's proved, and what's tested
 
-Proved of transactions, for any procedures and any interleaving. A transaction is *stale* once a commit has
-written or deleted a key that it had read or scanned, even if the value stays the same. A scan counts for every
-key under its prefix, with a record or not, that the transaction hadn't written by then.
+`stet prove` checks the proofs, and `stet test --scripts` runs the tests.
+
+These rules of transactions are proved, for any procedures and any interleaving. A transaction is *stale* once a
+commit has written or deleted a key that it had read or scanned, even if the value stays the same. A scan counts
+for every key under its prefix, with a record or not, that the transaction hadn't written by then.
 - A stale transaction never commits.
 - Only a stale transaction loses. The loss names a key that made it stale, and the last commit that wrote there.
 - Until a transaction is stale, its scans find just the records that they would find if it ran alone, in the
@@ -154,7 +188,8 @@ key under its prefix, with a record or not, that the transaction hadn't written 
   once they all have. That's unless the run is stopped, as by a failing disk, a lack of memory or a crash.
   It rests on a check, made as each procedure is compiled, that only a loop can jump back.
 
-Proved of the log. A run writes its commits in *batches*, and *recovery* is reading the log as a command starts.
+These rules of the log are proved. A run writes its commits in *batches*, and *recovery* is reading the log as a
+command starts.
 - Whenever a run prints to standard output, each of its commits so far is in the log and synced, and
   it has added no others.
 - At those times, running the calls that it has logged one at a time, in commit order, on the records
@@ -171,25 +206,26 @@ Proved of the log. A run writes its commits in *batches*, and *recovery* is read
 - `dump` and `log` take a lock before recovery. The rules about recovery suppose that the file doesn't change
   as it's read.
 
-Only tested:
-- **Scripts and options.** That a script and `--turn-after` are read and obeyed, what a statement calculates,
-  and that a loop's block gets each record in turn. The proofs use the program's own interpreter to say what
-  a call does alone, so they'd share its mistakes. Random expressions and assignments are compared with a
-  separate model, which shows that a join changes no other variable and nothing that was written.
-- **Order.** The order of turns, and of held commits when a turn ends. That a retry is about the earliest stale
-  read or scan, and names a scan's first changed key.
-- **Kills, power cuts and damage.** That a reported commit survives, that a torn batch is dropped whole, and that
-  a log is refused if it's damaged, gone or another store's. The proofs cover the bytes that are written to the
-  log and read from it, but not what a disk does with them, a run's copy of the log, or the bytes of commits.mark.
-  The tests try these faults alone and one after another, and kill the built program.
-- **Commands at the same time.** That they wait for each other, which is tested by pausing one at each file
-  operation, and that they go in order, which is tested with random lines of commands and with loops of the
-  built program. So is a listing whose output goes unread.
-- **What you see.** The words of the output, the names of transactions in the log, what a stale transaction's
-  scans find before it loses, and that a run or a listing gets just what recovery read. Random interleavings go
-  through the real command and its files, and a separate model checks the lines of the run, `log` and `dump`.
-- **Crashes and speed.** That no script crashes the program, and that scans, loops with long texts, and deciding
-  which commits wait, are quick.
+The rest is only tested.
+- **Scripts and options.** Tests check that a script and `--turn-after` are read and obeyed, what a statement
+  calculates, and that a loop's block gets each record in turn. The proofs use the program's own interpreter to
+  say what a call does alone, so they'd share its mistakes. Random expressions and assignments are compared with
+  a separate model, which shows that a join changes no other variable and nothing that was written.
+- **Order.** Tests check the order of turns, and of held commits when a turn ends. They also check that a retry
+  is about the earliest stale read or scan, and names a scan's first changed key, in `dump`'s order.
+- **Kills, power cuts and damage.** Tests check that a reported commit survives, that a torn batch is dropped
+  whole, and that a log is refused if it's damaged, gone or another store's. They try these faults alone and one
+  after another, and kill the built program. The proofs cover the bytes that are written to the log and read from
+  it, but not what a disk does with them, a run's copy of the log, or the bytes of commits.mark.
+- **Commands at the same time.** Tests pause a command at each file operation, to check that others wait for it.
+  Random lines of commands, and loops of the built program, check that they go in order. Another test leaves a
+  listing's output unread.
+- **What you see.** Tests check the words of the output, the names of transactions in the log, what a stale
+  transaction's scans find before it loses, and that a run or a listing gets just what recovery read. Random
+  interleavings go through the real command and its files, and a separate model checks the lines of the run,
+  `log` and `dump`.
+- **Crashes and speed.** Tests check that damaged scripts don't crash the program, and that scans, loops with
+  long texts, and deciding which commits wait, are quick.
 
 A million transfers, 32 at a time, take about 3 seconds and 340 MB, and add 80 MB to the log. A million
 that are all open at once on two records take 9 seconds and up to 1.8 GB.

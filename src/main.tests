@@ -162,9 +162,32 @@ test "dump prints the records by key, and log prints the winners in order" with 
   })
 }
 
+const counter_example: [u8] = embed "../examples/counter.occ"
+
+test "the README's first example" with scenarios {
+  with_tool(() => {
+    expect run_command("run counter -", input: counter_example).stdout == """
+      a begins bump("n")
+      b begins bump("n")
+      a reads "n" = nil
+      b reads "n" = nil
+      b writes "n" = 1
+      b commits as #1
+      a writes "n" = 1
+      a retries: "n" was changed by b in #1 (loss 1)
+      a reads "n" = 1
+      a writes "n" = 2
+      a commits as #2
+      done: 2 commits, 0 aborts, 1 retry, 0 protected turns
+
+      """
+    expect run_command("dump counter").stdout == "\"n\" = 2\n"
+  })
+}
+
 const bank_example: [u8] = embed "../examples/bank.occ"
 
-test "the README's example" with scenarios {
+test "the README's example of a protected turn and an abort" with scenarios {
   with_tool(() => {
     expect run_command("run bank - --turn-after 1 --quiet", input: bank_example).stdout == """
       opening commits as #1
