@@ -134,14 +134,14 @@ were already using it or waiting for it. `dump` and `log` overlap each other, an
 A command that's suspended, as by Ctrl-Z, keeps the store or its place in line.
 
 `dump` and `log` read the whole store and let go of it before they print, so they can be left in a pager, or piped
-into a run. For that, `log` keeps its output in memory: a million small commits print 50 MB, and take 80 MB.
+into a run. For that, `log` keeps its output in memory.
 **A run whose own output goes unread still keeps the store,** so don't pipe a run into commands on the same store.
 
 ## Damage, backups and rescue
 
 A store has two files. commits.log has the commits, and commits.mark protects them, by recording how much
-of the log a run may have reported. If a reported commit is damaged or missing, or commits.log is gone,
-`run`, `dump` and `log` say "damaged", exit with 3 and change no file. `log` may first print some commits.
+of the log a run may have reported. If a commit that a run reported is damaged or missing, or commits.log is
+gone, `run`, `dump` and `log` say "damaged", exit with 3 and change no file. `log` may first print some commits.
 If only commits.mark is damaged, the store either opens with all its commits or is refused in the same way.
 A write that a crash tore was never reported, and the next run removes it with a warning.
 
@@ -164,6 +164,42 @@ That store has the commits from before the damage. It lacks all later ones, and 
 again. If the message is about commits.mark, copy the whole log, and nothing is lost. At byte 0, either the
 log is gone and you need a backup, or its first line is damaged. Then copy it with
 `{ echo 'occ log 1'; tail -c +11 db/commits.log; } > rescued/commits.log`.
+
+## Limits
+
+- A commit that only `log` or `dump` has shown, as after a killed run, isn't protected from later damage until
+  the next run. If the log's end is damaged before then, that commit can go missing unnoticed.
+- A copy made with hard links, as by `cp -al`, isn't a backup, since a run on either folder adds its commits to both.
+- A STORE that ends in `/.` is refused, and so is a commits.log or commits.mark that links out of its folder.
+  The folder itself may be a link.
+- The log is never shortened. Each command replays all of it, and the records have to fit in memory.
+- Each `++` is limited, but a run's memory as a whole isn't.
+
+## Time and memory
+
+A million transfers, 32 at a time, take about 3 seconds and 340 MB, and add 80 MB to the log. A million
+that are all open at once on two records take 9 seconds and up to 1.8 GB. For a million small commits, `log` prints
+50 MB and takes 80 MB.
+
+A script that has a loop indexes the store's keys as it starts, which takes about 0.7 seconds and 100 MB for a
+million. With that many, each of these runs takes 2 to 3 seconds: 100,000 scans of ten records, one scan that
+rewrites them all, and a queue that's drained 100,000 times. Scanning a few records, and validating that, stays
+cheap whatever else the store holds or once held.
+
+A scan does look through all that its own attempt has read and written, so one procedure with 10,000 loops that
+each rewrite ten records takes 10 seconds. **Many small scans in the same procedure as one very large scan are
+slow, whichever comes first.** With 10,000 scans of ten records and one of a million, it takes 30 to 40 seconds.
+
+A text isn't copied when it's read, assigned or written, and adding to the end of a variable's text, as in
+`s = s ++ k ++ ","`, takes about as long as adding numbers. A loop that does those a million times takes 2 seconds.
+These do cost a text's whole length each time, which can be a minute for a million passes:
+- any other join, such as `s = k ++ s`, `t = s ++ k` or `read("list") ++ k`, or one that names `s` twice
+- the first addition to a text after it has been put in another variable or a record, which keeps the old one
+- using it as a key, or comparing it with a separate text of the same length that starts the same way.
+
+Deciding whether a commit waits takes, for each key that it writes, one lookup and a comparison with each prefix
+that the protected transaction has scanned. A run that writes a million records, scans them on a turn and makes
+100,000 small commits during that turn takes 3 seconds. After 10,000 separate scans, such commits take 2 seconds.
 
 ## What's proved, and what's tested
 
@@ -226,22 +262,3 @@ The rest is only tested.
   `log` and `dump`.
 - **Crashes and speed.** Tests check that damaged scripts don't crash the program, and that scans, loops with
   long texts, and deciding which commits wait, are quick.
-
-A million transfers, 32 at a time, take about 3 seconds and 340 MB, and add 80 MB to the log. A million
-that are all open at once on two records take 9 seconds and up to 1.8 GB.
-
-A script that has a loop indexes the store's keys as it starts, which takes about 0.7 seconds and 100 MB for a
-million. With that many, each of these runs takes 2 to 3 seconds: 100,000 scans of ten records, one scan that
-rewrites them all, and a queue that's drained 100,000 times. A scan also looks through all that its own attempt
-has read and written, so one procedure with 10,000 loops that each rewrite ten records takes 10 seconds.
-
-A text isn't copied when it's read, assigned or written, and adding to the end of a variable's text, as in
-`s = s ++ k ++ ","`, takes about as long as adding numbers. A loop that does those a million times takes 2 seconds.
-These do cost a text's whole length each time, which can be a minute for a million passes:
-- any other join, such as `s = k ++ s`, `t = s ++ k` or `read("list") ++ k`, or one that names `s` twice
-- the first addition to a text after it has been put in another variable or a record, which keeps the old one
-- using it as a key, or comparing it with a separate text of the same length that starts the same way.
-
-Deciding whether a commit waits takes, for each key that it writes, one lookup and a comparison with each prefix
-that the protected transaction has scanned. A run that writes a million records, scans them on a turn and makes
-100,000 small commits during that turn takes 3 seconds. After 10,000 separate scans, such commits take 2 seconds.
